@@ -5,8 +5,11 @@ import ./rounding
 // denominator every week.
 pub const one_case = 1_000_000
 
-// Only the ratios between needs matter. `room` is the most cases that the pantry can take.
-pub data Taker { need: Size, room: Size }
+// Only the ratios between needs matter.
+pub type Weight = Int where it >= 0
+
+// `room` is the most cases that the pantry can take.
+pub data Taker { need: Weight, room: Size }
 
 // Taker i's share is exactly `amounts[i] / unit` cases.
 data Exact { amounts: List<i128>, unit: Int, unplaced: Int }

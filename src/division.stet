@@ -1,0 +1,81 @@
+// Divides the cases of one kind, chilled or dry, into whole cases for each pantry.
+import ./mix
+import ./rounding
+import ./shares { Taker, one_case }
+
+// One taker's part. `share` and `owed` are in millionths of a case, and `owed` is what the taker is
+// owed afterwards.
+pub data Portion { share: Int, cases: Int, owed: Int }
+
+// Where one lot's cases go. `sent` has a number for each taker.
+pub data Placement { sent: List<Int>, unplaced: Int }
+
+pub data Division { portions: List<Portion>, placements: List<Placement> }
+
+// How many cases taker j is sent, out of all the lots.
+pub spec fn sent_to(placements: [Placement], j: Int) -> Int {
+  placements.sum(placement => placement.sent.get(j) else 0)
+}
+
+// Every case of every lot is either sent to one taker or unplaced.
+pub spec fn accounts_for(placements: [Placement], lots: [Int], taker_count: Int) -> Bool {
+  placements.size == lots.size and every i, placement in placements {
+    placement.sent.size == taker_count
+      and placement.sent.all(cases => cases >= 0)
+      and placement.unplaced >= 0
+      and placement.sent.sum() + placement.unplaced == lots[i]
+  }
+}
+
+// `owed` is what each taker is owed from earlier rounding, in millionths of a case.
+pub fn divide(lots: [Int], takers: [Taker], owed: [Int]) -> Division {
+  require owed.size == takers.size
+  proved require lots.all(lot => lot >= 0)
+  claim result.portions.size == takers.size and accounts_for(result.placements, lots, takers.size)
+  claim every j, portion in result.portions {
+    sent_to(result.placements, j) == portion.cases
+      and portion.cases <= takers[j].room
+      and if takers[j].need == 0 { portion.cases == 0 }
+  }
+
+  // Nothing is unplaced until every taker with a need is full.
+  claim every j, taker in takers {
+    if taker.need > 0 and result.placements.any(placement => placement.unplaced > 0) {
+      result.portions[j].cases == taker.room
+    }
+  }
+
+  // Each taker gets its fair share rounded up or down, and the difference is added to what it's
+  // owed.
+  claim every j, portion in result.portions {
+    portion.share == shares.fair_shares(lots.sum(), takers).millionths[j]
+      and (portion.share - portion.cases * one_case).abs() < one_case
+      and portion.owed == owed[j] + portion.share - portion.cases * one_case
+  }
+
+  // Whoever got a leftover case was owed at least as much, before getting it, as anyone who was
+  // rounded down.
+  claim every winner in result.portions {
+    every loser in result.portions {
+      if winner.cases * one_case > winner.share and loser.cases * one_case < loser.share {
+        winner.owed + one_case >= loser.owed
+      }
+    }
+  }
+
+  // One taker's gain is another's loss.
+  claim result.portions.sum(portion => portion.owed) == owed.sum()
+
+  fair = shares.fair_shares(lots.sum(), takers)
+  cases = rounding.round_all(fair.millionths.map(share => i128(share)), one_case, owed)
+  portions = List.filled_by(takers.size, j => {
+    share = fair.millionths[j]
+    Portion { share, cases: cases[j], owed: owed[j] + share - cases[j] * one_case }
+  })
+
+  // The unplaced cases are dealt like one more taker's, so that no item is left out altogether
+  // just because it's listed last.
+  rows = mix.deal(lots, cases + [fair.unplaced])
+  placements = rows.map(row => Placement { sent: row[..takers.size], unplaced: row[takers.size] })
+  Division { portions, placements }
+}

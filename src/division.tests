@@ -1,0 +1,62 @@
+fn with_room_for_all(needs: [Int]) -> List<Taker> { needs.map(need => Taker { need, room: 999 }) }
+
+// Divides that many cases, updates what's owed, and returns what each taker gets.
+fn run_week(cases: Int, takers: [Taker], edit owed: List<Int>) -> List<Int> {
+  portions = divide([cases], takers, owed).portions
+  owed = portions.map(portion => portion.owed)
+  portions.map(portion => portion.cases)
+}
+
+test "a past shortfall wins the leftover case" {
+  takers = with_room_for_all([3, 1])
+  expect divide([5], takers, [0, 0]).portions == [
+    Portion { share: 3_750_000, cases: 4, owed: -250_000 },
+    Portion { share: 1_250_000, cases: 1, owed: 250_000 },
+  ]
+  expect divide([5], takers, [-300_000, 300_000]).portions.map(portion => portion.cases) == [3, 2]
+}
+
+test "being owed a lot doesn't make a refrigerator larger" {
+  takers = [Taker { need: 5, room: 1 }, Taker { need: 1, room: 9 }, Taker { need: 1, room: 9 }]
+  var owed: List<Int> = [9_000_000, -9_000_000, 0]
+  expect run_week(4, takers, edit owed) == [1, 1, 2]
+  expect owed[0] == 9_000_000  // What it had no room for earns nothing.
+}
+
+test "the unplaced cases come from every lot" {
+  expect divide([6, 3], [Taker { need: 1, room: 6 }], [0]).placements
+    == [Placement { sent: [4], unplaced: 2 }, Placement { sent: [2], unplaced: 1 }]
+}
+
+test "equal takers take turns" {
+  var owed: List<Int> = [0, 0, 0]
+  for week in 0..30 {
+    expect run_week(1, with_room_for_all([1, 1, 1]), edit owed).find(1) == week % 3
+  }
+}
+
+test "a taker whose share is a hundredth of a case gets one in every hundred weeks" {
+  var owed: List<Int> = [0, 0, 0]
+  for _ in 0..5 {
+    var received = 0
+    for _ in 0..100 {
+      received += run_week(10, with_room_for_all([612, 387, 1]), edit owed)[2]
+    }
+
+    expect received == 1
+  }
+}
+
+type Small = Int where 0 <= it <= 30
+
+// With n takers, this way of rounding is known to keep everyone within (n - 1) / 2 cases.
+test "nobody falls far behind, however the weeks differ" (
+  weeks: List<(Small, [(Small, Small); 4])>,
+) {
+  var owed: List<Int> = [0, 0, 0, 0]
+  for (cases, drawn) in weeks {
+    takers = List.filled_by(4, j => Taker { need: drawn[j].0, room: drawn[j].1 })
+    _ = run_week(cases, takers, edit owed)
+    expect owed.all(millionths => millionths.abs() <= 1_500_000)
+  }
+}
