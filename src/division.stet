@@ -45,6 +45,10 @@ pub fn divide(lots: [Int], takers: [Taker], owed: [Int]) -> Division {
     }
   }
 
+  claim if takers.any(taker => taker.need > 0 and taker.room >= lots.sum()) {
+    result.placements.all(placement => placement.unplaced == 0)
+  }
+
   // Each taker gets its fair share rounded up or down, and the difference is added to what it's
   // owed.
   claim every j, portion in result.portions {
@@ -67,6 +71,7 @@ pub fn divide(lots: [Int], takers: [Taker], owed: [Int]) -> Division {
   claim result.portions.sum(portion => portion.owed) == owed.sum()
 
   fair = shares.fair_shares(lots.sum(), takers)
+  prove every share in fair.millionths { share <= fair.millionths.sum() }
   cases = rounding.round_all(fair.millionths.map(share => i128(share)), one_case, owed)
   portions = List.filled_by(takers.size, j => {
     share = fair.millionths[j]

@@ -1,0 +1,92 @@
+// Plans a whole week: the chilled cases, then the dry ones, and the ledger for next week.
+import ./division { Division, accounts_for, sent_to }
+import ./ledger { Ledger, Name }
+import ./shares { Taker, Weight, one_case }
+
+pub data Lot { item: Text, cases: Size }
+pub data Stock { chilled: List<Lot>, dry: List<Lot> }
+
+// `need` is in millionths, and `fridge_space` in cases.
+pub data Pantry { name: Name, need: Weight, fridge_space: Size }
+
+pub data Plan { chilled: Division, dry: Division, next_ledger: Ledger }
+
+// How much less than its share pantry j is sent, in millionths of a case.
+spec fn shortfall(kind: Division, j: Int) -> Int {
+  (kind.portions.get(j)?.share else 0) - sent_to(kind.placements, j) * one_case
+}
+
+// The same for both kinds, and for the pantry with this key among the first `count`.
+spec fn shortfall_of(
+  key: Str,
+  pantries: [Pantry],
+  chilled: Division,
+  dry: Division,
+  count: Int,
+) -> Int {
+  range_list(0, count).sum(j => {
+    if pantries.get(j) is some(pantry) and pantry.name.key == key {
+      shortfall(chilled, j) + shortfall(dry, j)
+    } else {
+      0
+    }
+  })
+}
+
+pub fn plan(stock: Stock, pantries: [Pantry], ledger: Ledger) -> Plan {
+  // No pantry is sent more chilled cases than it can keep cold.
+  claim every j, pantry in pantries { sent_to(result.chilled.placements, j) <= pantry.fridge_space }
+
+  // Every case is accounted for exactly once.
+  claim accounts_for(result.chilled.placements, stock.chilled.map(lot => lot.cases), pantries.size)
+  claim accounts_for(result.dry.placements, stock.dry.map(lot => lot.cases), pantries.size)
+
+  // No case is unplaced while a pantry that needs food could take it.
+  claim every j, pantry in pantries {
+    if pantry.need > 0 and result.chilled.placements.any(placement => placement.unplaced > 0) {
+      sent_to(result.chilled.placements, j) == pantry.fridge_space
+    }
+  }
+
+  claim if pantries.any(pantry => pantry.need > 0) {
+    result.dry.placements.all(placement => placement.unplaced == 0)
+  }
+
+  // Rounding costs or gains a pantry less than a case of each kind.
+  claim every j in 0..pantries.size {
+    shortfall(result.chilled, j).abs() < one_case and shortfall(result.dry, j).abs() < one_case
+  }
+
+  // Each balance changes by just that, so a pantry that's away keeps its balance.
+  claim every key: Text {
+    result.next_ledger.owed(key)
+      == ledger.owed(key) + shortfall_of(key, pantries, result.chilled, result.dry, pantries.size)
+  }
+
+  owed = pantries.map(pantry => ledger.owed(pantry.name.key))
+  chilled = division.divide(
+    stock.chilled.map(lot => lot.cases),
+    pantries.map(pantry => Taker { need: pantry.need, room: pantry.fridge_space }),
+    owed,
+  )
+
+  // Any pantry has room for all of the dry cases. This week's chilled rounding already counts.
+  dry_lots: List<Int> = stock.dry.map(lot => lot.cases)
+  dry_cases = dry_lots.sum()
+  dry = division.divide(
+    dry_lots,
+    pantries.map(pantry => Taker { need: pantry.need, room: dry_cases }),
+    chilled.portions.map(portion => portion.owed),
+  )
+
+  var next_ledger = ledger
+  for j, pantry in pantries {
+    invariant every key: Text {
+      next_ledger.owed(key) == ledger.owed(key) + shortfall_of(key, pantries, chilled, dry, j)
+    }
+
+    next_ledger.credit(pantry.name, dry.portions[j].owed - owed[j])
+  }
+
+  Plan { chilled, dry, next_ledger }
+}
