@@ -1,0 +1,58 @@
+// Reads the week's two files: the donated cases and the pantries.
+import csv
+import ./shares { Weight }
+import ./sheet { Millionths, Mistake }
+import ./week { Lot, Pantry, Stock }
+
+// Rows for the same item and the same storage, as from two donors, are added together.
+pub fn read_stock(text: Str) -> Stock {
+  var chilled = Map<Text, Lot>(), dry = Map<Text, Lot>(), total = 0
+  sheet.for_each_row(text, ["item", "cases", "chilled"], row => {
+    item = sheet.name(row, "item")
+    cases = sheet.count(row, "cases")
+    total += cases
+    if total > sheet.largest {
+      fail Mistake { line: row.line, message: "the cases add up to more than a trillion" }
+    }
+
+    edit lots = if is_chilled(row) { chilled } else { dry }
+    edit lot = lots.get_or_insert(item.key, Lot { item: item.text, cases: 0 })
+    lot.cases += cases
+  })
+
+  Stock { chilled: chilled.values(), dry: dry.values() }
+}
+
+// A blank is refused, since guessing "no" could send milk to a pantry with no refrigerator.
+fn is_chilled(row: csv.Reader) -> Bool {
+  match sheet.cell(row, "chilled").lower_ascii() {
+    "yes" | "y" | "true" => true
+    "no" | "n" | "false" => false
+    else => fail sheet.bad_cell(row, "chilled", "yes or no")
+  }
+}
+
+pub fn read_pantries(text: Str) -> List<Pantry> {
+  var pantries = List<Pantry>(), keys = Set<Text>(), total_need = 0
+  sheet.for_each_row(text, ["pantry", "need", "fridge_space"], row => {
+    name = sheet.name(row, "pantry")
+    if not keys.add(name.key) {
+      fail Mistake { line: row.line, message: "{name.text} is listed twice" }
+    }
+
+    need = read_need(row)
+    if need > Millionths(sheet.largest).units - total_need {
+      fail Mistake { line: row.line, message: "the needs add up to more than a trillion" }
+    }
+
+    total_need += need
+    pantries.push(Pantry { name, need, fridge_space: sheet.count(row, "fridge_space") })
+  })
+
+  pantries
+}
+
+fn read_need(row: csv.Reader) -> Weight {
+  if Millionths.read(sheet.cell(row, "need")) is some(need) and need >= 0 { return need.units }
+  fail sheet.bad_cell(row, "need", "a number from 0 to a trillion, with at most 6 decimal places")
+}

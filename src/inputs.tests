@@ -1,0 +1,52 @@
+import ./ledger { Name }
+
+fn stock_mistake(rows: Str) -> Text {
+  _ = read_stock("item,cases,chilled\n{rows}") catch e { return "{e.line}: {e.message}" }
+  "none"
+}
+
+fn pantry_mistake(rows: Str) -> Text {
+  _ = read_pantries("pantry,need,fridge_space\n{rows}") catch e { return "{e.line}: {e.message}" }
+  "none"
+}
+
+test "rows for the same item and storage are added together" {
+  expect read_stock("item,cases,chilled\nMilk,3,yes\nRice,4,no\nmilk,2,Y\nMilk,1,FALSE\n")
+    == Stock {
+      chilled: [Lot { item: "Milk", cases: 5 }],
+      dry: [Lot { item: "Rice", cases: 4 }, Lot { item: "Milk", cases: 1 }],
+    }
+}
+
+test "a spreadsheet's export is read as it is" {
+  text = "\u{feff}Fridge Space,Phone, Pantry ,NEED\r\n 4 ,555,\"Oak, East\",12.5\r\n,,,\r\n\r\n"
+  expect read_pantries(text)
+    == [Pantry { name: Name("Oak, East"), need: 12_500_000, fridge_space: 4 }]
+}
+
+test "a missing heading is a mistake, even with no rows" {
+  expect read_stock(each("", "item,cases\n", "item;cases;chilled\n")) fails Mistake { line: 1, .. }
+}
+
+test "mistakes in the cases" {
+  expect stock_mistake("Rice,1,no\nMilk,2,") == "3: chilled must be yes or no, not blank"
+  expect stock_mistake(" ,2,no") == "2: item must be a name, not blank"
+  expect stock_mistake("a,1000000000000,no\nb,1,yes")
+    == "3: the cases add up to more than a trillion"
+  expect stock_mistake("\"Rice,1,no") == "2: a quote isn't closed"
+  expect stock_mistake("Rice,1,200,no").starts_with("2: ")
+
+  number = each("-1", "2.5", "ten", "1000000000001", "99999999999999999999")
+  expect stock_mistake("Rice,{number},no")
+    == "2: cases must be a whole number from 0 to a trillion, not \"{number}\""
+}
+
+test "mistakes in the pantries" {
+  expect pantry_mistake("Oak,1,1\n oak,2,2") == "3: oak is listed twice"
+  expect pantry_mistake("Oak,1,")
+    == "2: fridge_space must be a whole number from 0 to a trillion, not blank"
+  expect pantry_mistake("a,1000000000000,0\nb,0.000001,0")
+    == "3: the needs add up to more than a trillion"
+  expect pantry_mistake("Oak,{each("", "-1", "many", "0.0000001", "1e30")},1")
+    .starts_with("2: need must be a number")
+}
