@@ -1,0 +1,49 @@
+// The ledger as a CSV file, which a person can read and correct.
+import csv
+import ./ledger { Ledger, Name }
+import ./sheet { Millionths, Mistake }
+
+data Entry { pantry: Text, owed: Millionths }
+
+Entry is csv.Csv { is_saved = true }
+
+pub fn read(text: Str) -> Ledger {
+  var ledger = Ledger()
+  sheet.for_each_row(text, ["pantry", "owed"], row => {
+    (name, owed) = read_entry(row)
+    if ledger.accounts.has(name.key) {
+      fail Mistake { line: row.line, message: "{name.text} is listed twice" }
+    }
+
+    ledger.credit(name, owed)
+  })
+
+  ledger
+}
+
+fn read_entry(row: csv.Reader) -> (Name, Int) {
+  _ = sheet.name(row, "pantry")
+  expected = "a number of cases within a trillion of 0, with at most 6 decimal places"
+  options = csv.RecordOptions { trim_cells: true, unescape_formulas: true }
+  entry = row.decode<Entry>(options) catch _ { fail sheet.bad_cell(row, "owed", expected) }
+  limit = Millionths(sheet.largest)
+  if not (-limit <= entry.owed <= limit) { fail sheet.bad_cell(row, "owed", expected) }
+  (Name(entry.pantry), entry.owed.units)
+}
+
+pub fn write(ledger: Ledger) -> Text {
+  var writer = csv.Writer.for_people(',', line_ending: :lf)
+  writer.write_header<Entry>()
+  for _, account in ledger.accounts {
+    writer.write_record(Entry {
+      pantry: account.pantry,
+      owed: Millionths.units(account.owed),
+    }) catch _ {
+      panic("an entry fits its own header")
+    }
+  }
+
+  // Excel needs the byte-order mark to read anything but ASCII as UTF-8.
+  text = writer.take_text()
+  if text.is_ascii() { text } else { "\u{feff}{text}" }
+}

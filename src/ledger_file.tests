@@ -1,0 +1,44 @@
+fn ledger_of(balances: [(Text, Int)]) -> Ledger {
+  var ledger = Ledger()
+  for (pantry, owed) in balances { ledger.credit(Name(pantry), owed) }
+  ledger
+}
+
+test "the layout of the file" {
+  ledger = ledger_of([("Oak, East", 250_000), ("Elm", -1_250_001), ("=Ash", 0)])
+
+  // The writer quotes a row that has a sign in it, so that no spreadsheet finds a formula there.
+  text = """
+    pantry,owed
+    "Oak, East",0.250000
+    "Elm","-1.250001"
+    "'=Ash","0.000000"
+
+    """
+  expect write(ledger) == text
+  expect read(text) == ledger
+}
+
+test "a ledger that a spreadsheet has saved again" {
+  expect read("Pantry,Owed\r\nOak,.25\r\nElm,1E-06\r\nAsh,0\r\n")
+    == ledger_of([("Oak", 250_000), ("Elm", 1), ("Ash", 0)])
+}
+
+test "awkward names read back" {
+  name =
+    each("Café", "007", "'007", "'tis", "'=x", "''", "a\nb", "\"q\"", "-1", "a,=b", "true", "@")
+  ledger = ledger_of([(name, 1)])
+  expect read(write(ledger)) == ledger
+}
+
+test "any ledger reads back" (balances: List<(Text, i32)>) {
+  named = balances.filter(((pantry, _)) => not Name(pantry).text.is_empty())
+  ledger = ledger_of(named.map(((pantry, owed)) => (pantry, Int(owed))))
+  expect read(write(ledger)) == ledger
+}
+
+test "a damaged ledger is refused" {
+  expect read(each("", "pantry,need,fridge_space\nOak,1,1\n")) fails Mistake { line: 1, .. }
+  row = each("oak,0.5", ",0.5", "Elm", "Elm,", "Elm,half", "Elm,0.1234567", "Elm,-2e12", "Elm,0,5")
+  expect read("pantry,owed\nOak,0.5\n{row}\n") fails Mistake { line: 3, .. }
+}
