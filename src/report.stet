@@ -1,0 +1,101 @@
+// The text that the coordinator reads: who gets what, what's unplaced, and why.
+import printf
+import unicode
+import ./division { Division, Placement }
+import ./ledger { Ledger }
+import ./sheet { Millionths }
+import ./week { Lot, Pantry, Plan, Stock }
+
+pub fn write(stock: Stock, pantries: [Pantry], ledger: Ledger, plan: Plan) -> Text {
+  var sections = List<Text>()
+  for j, pantry in pantries {
+    sections.push(packing_list(pantry.name.text, stock, plan, placement => placement.sent[j]))
+  }
+
+  chilled_left = unplaced(plan.chilled)
+  dry_left = unplaced(plan.dry)
+  if chilled_left + dry_left > 0 {
+    reason = if pantries.any(pantry => pantry.need > 0) {
+      "no refrigerator space"
+    } else {
+      "no pantry has a need"
+    }
+
+    sections.push(packing_list("UNPLACED ({reason})", stock, plan, placement => placement.unplaced))
+  }
+
+  if not pantries.is_empty() { sections.push(shares_table(pantries, ledger, plan)) }
+  donated = stock.chilled.sum(lot => lot.cases) + stock.dry.sum(lot => lot.cases)
+  sections.push(
+    "{cases(donated)} donated: {sent(plan.chilled) + sent(plan.dry)} sent, {chilled_left + dry_left} unplaced.\n"
+  )
+
+  sections.join("\n")
+}
+
+fn sent(kind: Division) -> Int { kind.placements.sum(placement => placement.sent.sum()) }
+fn unplaced(kind: Division) -> Int { kind.placements.sum(placement => placement.unplaced) }
+
+fn cases(count: Int) -> Text {
+  if count == 1 { "1 case" } else { "{count} cases" }
+}
+
+// `part` says how many of a lot's cases belong on this list.
+fn packing_list(title: Str, stock: Stock, plan: Plan, part: fn(Placement) -> Int) -> Text {
+  chilled = plan.chilled.placements.map(part)
+  dry = plan.dry.placements.map(part)
+  heading = "{printf.replace_control_chars(title)}: {cases(chilled.sum() + dry.sum())}\n"
+  heading + item_lines(stock.chilled, chilled, " (chilled)") + item_lines(stock.dry, dry, "")
+}
+
+fn item_lines(lots: [Lot], counts: [Int], suffix: Str) -> Text {
+  var lines = ""
+  for i, lot in lots {
+    if counts[i] == 0 { continue }
+    lines.add("  {"{counts[i]}".pad_start(4)}  {printf.replace_control_chars(lot.item)}{suffix}\n")
+  }
+
+  lines
+}
+
+fn shares_table(pantries: [Pantry], ledger: Ledger, plan: Plan) -> Text {
+  var rows: List<List<Text>> = [
+    ["", "", "Fridge", "Chilled", "Chilled", "Dry", "Dry", "Owed", "Owed"],
+    ["Pantry", "Need", "space", "share", "sent", "share", "sent", "before", "now"],
+  ]
+  for j, pantry in pantries {
+    chilled = plan.chilled.portions[j]
+    dry = plan.dry.portions[j]
+    rows.push([
+      pantry.name.text,
+      Millionths.units(pantry.need).text().without_trailing_zeros(),
+      "{pantry.fridge_space}",
+      two_places(chilled.share),
+      "{chilled.cases}",
+      two_places(dry.share),
+      "{dry.cases}",
+      two_places(ledger.owed(pantry.name.key)),
+      two_places(plan.next_ledger.owed(pantry.name.key)),
+    ])
+  }
+
+  unicode.format_table(rows, [
+    :left,
+    :right,
+    :right,
+    :right,
+    :right,
+    :right,
+    :right,
+    :right,
+    :right,
+  ])
+}
+
+type Hundredths = Decimal(2)
+
+fn two_places(millionths: Int) -> Text {
+  rounded = Hundredths.from_decimal(Millionths.units(millionths), :half_up)
+    else panic("a number with fewer places fits")
+  rounded.text()
+}

@@ -1,0 +1,47 @@
+import ./inputs
+import ./ledger_file
+
+fn report_of(case_rows: Str, pantry_rows: Str, ledger_rows: Str = "") -> Text {
+  stock = inputs.read_stock("item,cases,chilled\n{case_rows}")
+  pantries = inputs.read_pantries("pantry,need,fridge_space\n{pantry_rows}")
+  ledger = ledger_file.read("pantry,owed\n{ledger_rows}")
+  write(stock, pantries, ledger, week.plan(stock, pantries, ledger))
+}
+
+test "a week with more milk than refrigerator space" {
+  report =
+    report_of("Milk,9,yes\nRice,5,no", "Oak,30,2\nElm,10,4\nAsh,0,9", "Oak,-0.3\nElm,0.3\nAsh,0")
+  expect report == """
+    Oak: 5 cases
+         2  Milk (chilled)
+         3  Rice
+
+    Elm: 6 cases
+         4  Milk (chilled)
+         2  Rice
+
+    Ash: 0 cases
+
+    UNPLACED (no refrigerator space): 3 cases
+         3  Milk (chilled)
+
+                  Fridge  Chilled  Chilled    Dry   Dry    Owed   Owed
+    Pantry  Need   space    share     sent  share  sent  before    now
+    Oak       30       2     2.00        2   3.75     3   -0.30   0.45
+    Elm       10       4     4.00        4   1.25     2    0.30  -0.45
+    Ash        0       9     0.00        0   0.00     0    0.00   0.00
+
+    14 cases donated: 11 sent, 3 unplaced.
+
+    """
+}
+
+test "a week with no pantries" {
+  expect report_of("Rice,1,no", "")
+    == "UNPLACED (no pantry has a need): 1 case\n     1  Rice\n\n1 case donated: 0 sent, 1 unplaced.\n"
+}
+
+test "a name can't add a line or control the terminal" {
+  report = report_of("\"Rice\n9 Tea\",1,no", "Oak\u{1b}[2J,1,0")
+  expect not report.contains("\u{1b}") and not report.contains("\n9")
+}
