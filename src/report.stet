@@ -30,7 +30,40 @@ pub fn write(stock: Stock, pantries: [Pantry], ledger: Ledger, plan: Plan) -> Te
     "{cases(donated)} donated: {sent(plan.chilled) + sent(plan.dry)} sent, {chilled_left + dry_left} unplaced.\n"
   )
 
+  notes = ledger_notes(pantries, ledger)
+  if not notes.is_empty() {
+    sections.push(notes.map(note => "Note: {printf.replace_control_chars(note)}\n").join(""))
+  }
+
   sections.join("\n")
+}
+
+// Points out what a misspelled name or a slip in editing the ledger would look like.
+fn ledger_notes(pantries: [Pantry], ledger: Ledger) -> List<Text> {
+  var notes = List<Text>()
+  if ledger.accounts.is_empty() { return notes }
+  for pantry in pantries {
+    if not ledger.accounts.has(pantry.name.key) {
+      notes.push("{pantry.name.text} is new to the ledger, and starts at 0.")
+    }
+  }
+
+  listed = Set.of(pantries.map(pantry => pantry.name.key))
+  var total: i128 = 0
+  for key, account in ledger.accounts {
+    total += account.owed
+    if account.owed != 0 and not listed.has(key) {
+      notes.push(
+        "{account.pantry} isn't listed this week, and keeps its balance of {two_places(account.owed)}."
+      )
+    }
+  }
+
+  if total != 0 {
+    notes.push("The ledger's balances don't add up to 0, so it has been edited.")
+  }
+
+  notes
 }
 
 fn sent(kind: Division) -> Int { kind.placements.sum(placement => placement.sent.sum()) }

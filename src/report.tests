@@ -45,3 +45,19 @@ test "a name can't add a line or control the terminal" {
   report = report_of("\"Rice\n9 Tea\",1,no", "Oak\u{1b}[2J,1,0")
   expect not report.contains("\u{1b}") and not report.contains("\n9")
 }
+
+test "a misspelled pantry shows up as one that's new and one that's away" {
+  report = report_of("", "Oak,1,0\nElm St,1,0", "Oak,-0.25\nElm,0.25\nClosed,0")
+  expect report.ends_with("""
+    0 unplaced.
+
+    Note: Elm St is new to the ledger, and starts at 0.
+    Note: Elm isn't listed this week, and keeps its balance of 0.25.
+
+    """)
+}
+
+test "a ledger that doesn't balance is pointed out" {
+  expect report_of("", "Oak,1,0", "Oak,0.25")
+    .ends_with("\nNote: The ledger's balances don't add up to 0, so it has been edited.\n")
+}
