@@ -1,0 +1,112 @@
+#!/usr/bin/env python3
+"""Runs the built program, $PROGRAM, and checks what it prints and saves against the rules.
+
+The shares here are exact fractions, worked out from the words of the spec.
+"""
+import csv
+import os
+import random
+import subprocess
+from collections import Counter
+from fractions import Fraction
+
+MILLIONTH = Fraction(1, 10**6)
+
+
+def write_csv(path, header, rows):
+    with open(path, "w", newline="") as file:
+        csv.writer(file).writerows([header.split(",")] + rows)
+
+
+def run(lots, pantries, is_first):
+    """Returns each printed list as {item: cases}, and the new ledger, which it keeps for next time."""
+    write_csv("cases.csv", "item,cases,chilled", lots)
+    write_csv("pantries.csv", "pantry,need,fridge_space", pantries)
+    start = ["--first-week"] if is_first else ["--ledger", "last.csv"]
+    command = [os.environ["PROGRAM"], "cases.csv", "pantries.csv", *start, "--out", "next.csv"]
+    report = subprocess.run(command, check=True, stdout=subprocess.PIPE, text=True).stdout
+    os.replace("next.csv", "last.csv")
+
+    lists = {"UNPLACED": Counter()}
+    for section in report.split("\n\n"):
+        heading, *lines = section.splitlines()
+        if heading.endswith((" case", " cases")):
+            items = Counter({line.split()[1]: int(line.split()[0]) for line in lines})
+            assert sum(items.values()) == int(heading.split()[-2])
+            lists[heading.split()[0].rstrip(":")] = items
+    with open("last.csv") as file:
+        return lists, {row["pantry"]: Fraction(row["owed"]) for row in csv.DictReader(file)}
+
+
+def exact_shares(cases, needs, rooms):
+    """Shares by need. Whoever that overfills is filled, and the rest is shared again."""
+    shares = dict.fromkeys(needs, 0)
+    waiting = [name for name in needs if needs[name] > 0]
+    while waiting:
+        total_need = sum(needs[name] for name in waiting)
+        shares.update({name: Fraction(cases * needs[name], total_need) for name in waiting})
+        overfull = {name for name in waiting if shares[name] > rooms[name]}
+        if not overfull:
+            break
+        shares.update({name: rooms[name] for name in overfull})
+        cases -= sum(rooms[name] for name in overfull)
+        waiting = [name for name in waiting if name not in overfull]
+    return shares
+
+
+def check_week(lots, pantries, before):
+    """Runs one week on the ledger `before`, or none in the first week, and returns the new one."""
+    lists, after = run(lots, pantries, before is None)
+    owed = dict(before or {})
+    needs = {name: need for name, need, _ in pantries}
+    for item, cases, _ in lots:
+        assert sum(items[item] for items in lists.values()) == cases
+
+    for kind in ["yes", "no"]:
+        stock = {item: cases for item, cases, chilled in lots if chilled == kind}
+        total = sum(stock.values())
+        rooms = {name: space if kind == "yes" else total for name, _, space in pantries}
+        winners, losers = [], []
+        for name, share in exact_shares(total, needs, rooms).items():
+            sent = sum(lists[name][item] for item in stock)
+            assert sent <= rooms[name] and abs(sent - share) < 1
+            assert all(abs(lists[name][item] * total - stock[item] * sent) <= total for item in stock)
+            owed[name] = owed.get(name, 0) + share - sent
+            if sent - share >= MILLIONTH:
+                winners.append(owed[name] + 1)
+            if share - sent >= MILLIONTH:
+                losers.append(owed[name])
+
+        # A week has two shares for each pantry, and each is kept to a millionth.
+        assert not winners or not losers or min(winners) > max(losers) - 4 * MILLIONTH
+
+    assert after.keys() == owed.keys() and sum(after.values()) == 0
+    assert all(abs(after[name] - owed[name]) < 2 * MILLIONTH for name in owed)
+    return after
+
+
+def random_lots(count, most):
+    return [[f"item{i}", rng.randint(0, most), rng.choice(["yes", "no"])] for i in range(count)]
+
+
+rng = random.Random(1)
+
+# Four years in which pantries come and go, and change their order, needs and space.
+ledger = None
+for _ in range(208):
+    names = rng.sample("ABCDEFG", rng.randint(0, 7))
+    pantries = [[name, rng.choice([0, 1, 7, 7, 40, 300]), rng.randint(0, 12)] for name in names]
+    ledger = check_week(random_lots(rng.randint(0, 6), 15), pantries, ledger)
+
+# A very large food bank.
+pantries = [[f"p{j}", rng.randint(1, 5000), rng.randint(0, 900)] for j in range(1000)]
+check_week(random_lots(500, 3000), pantries, None)
+
+# The largest numbers that are accepted.
+trillion = 10**12
+for kind in ["yes", "no"]:
+    lots = [["most", trillion - 7, kind], ["few", 7, kind]]
+    pantries = [["A", trillion - 4, trillion], ["B", 3, trillion], ["C", 1, 0]]
+    ledger = {"A": trillion, "B": -trillion}
+    write_csv("last.csv", "pantry,owed", [list(entry) for entry in ledger.items()])
+    check_week(lots, pantries, ledger)
