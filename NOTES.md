@@ -18,7 +18,27 @@ another.
 3. No case is unplaced while a pantry that needs food could take it.
 4. A pantry gets its share by need, rounded up or down to a whole case, of the chilled cases and of
    the dry ones. What a full refrigerator can't take is shared among the others, also by need.
-5. A leftover case goes to the pantry that is owed most, so a tiny pantry still gets its turn.
+5. A leftover case goes to the pantry that is owed most, of those whose share has a fraction, so a
+   tiny pantry still gets its turn.
 6. The ledger records what each pantry gained or lost by rounding, and nothing else. No balance is
    forgotten, even in a week that its pantry misses.
 7. A run never damages the files that it reads, and running it twice doesn't count a week twice.
+
+## Other rules
+- Names match whatever their case and the spaces around them. A pantry that's listed twice, in the
+  pantries or in the ledger, is refused.
+- Rows for the same item and the same storage are added together.
+- Headings may be in any order and any case, with a space for the underscore. Blank rows are skipped.
+- `chilled` also takes y, n, true and false. A blank cell in any of the named columns is refused.
+- A need or a balance has at most 6 decimal places. Every number, the total of the cases and the
+  total of the needs may be up to a trillion, which keeps the arithmetic exact.
+- Shares and balances are kept to a millionth of a case, so thirds can leave a balance of 0.000001,
+  and a share of less than a millionth may count as nothing. The report rounds to hundredths.
+- Unplaced cases are taken from all the items in proportion, and aren't carried to next week.
+- A run needs `--ledger` or `--first-week`, so that forgetting the ledger doesn't erase the balances.
+- A new pantry starts at 0. The report notes that, unless the ledger is empty, and also notes each
+  pantry that has a balance but isn't listed, since a misspelled name looks like both.
+- To rename a pantry, rename it in the ledger too. To drop one, delete its row. A ledger whose
+  balances then don't add up to 0 is used as it is, with a note in the report.
+- In the ledger, a name that a spreadsheet would run or convert is written after a ', which is
+  dropped when it's read.
