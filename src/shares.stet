@@ -83,7 +83,7 @@ fn exact_shares(cases: Size, takers: [Taker]) -> Exact {
   }
 
   proof amounts_add_up(takers, level)
-  prove level.cases >= 0 by { cases level.cases >= 0 }
+  prove level.cases >= 0
   Exact { amounts: takers.map(taker => taker.amount(level)), unit: level.need, unplaced: 0 }
 }
 

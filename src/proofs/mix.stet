@@ -67,11 +67,7 @@ proof fn one_more_lot(lots: [Int], totals: [Int], all: Int, limit: Int) {
       + capacity_for_losses(lots[1..], totals, all, limit - all)
     <= capacity_for_losses(lots, totals, all, limit)
 
-  if totals.size > 0 {
-    one_more_lot(lots, totals[1..], all, limit)
-    prove lost_by(lots, totals[0], all)
-      == lost(lots[0], totals[0], all) + lost_by(lots[1..], totals[0], all)
-  }
+  if totals.size > 0 { one_more_lot(lots, totals[1..], all, limit) }
 }
 
 proof fn losses_hold_leftovers(lots: [Int], totals: [Int], all: Int, k: Int) {
@@ -79,11 +75,7 @@ proof fn losses_hold_leftovers(lots: [Int], totals: [Int], all: Int, k: Int) {
   require lots.all(lot => lot >= 0), totals.all(total => total >= 0)
   claim most(lots, totals, all, k) * all <= capacity_for_losses(lots, totals, all, k * all)
 
-  if k == 0 or lots.size == 0 {
-    prove every total in totals { lost_by(lots, total, all) >= 0 } by {
-      losses_of_taker(lots, total, all)
-    }
-  } else {
+  if k > 0 and lots.size > 0 {
     losses_hold_leftovers(lots[1..], totals, all, k)
     losses_hold_leftovers(lots[1..], totals, all, k - 1)
     one_more_lot(lots, totals, all, k * all)
@@ -96,10 +88,7 @@ proof fn capacities_match(lots: [Int], totals: [Int], all: Int, unfilled: [Int],
   require every j, total in totals { lost_by(lots, total, all) == unfilled[j] * all }
   claim capacity_for_losses(lots, totals, all, k * all) == capacity(unfilled, k) * all
 
-  if totals.size > 0 {
-    capacities_match(lots, totals[1..], all, unfilled[1..], k)
-    scaling_keeps_order(unfilled[0], k, all)
-  }
+  if totals.size > 0 { capacities_match(lots, totals[1..], all, unfilled[1..], k) }
 }
 
 proof fn can_fill_at_first(lots: [Int], totals: [Int], all: Int, unfilled: [Int]) {
@@ -184,10 +173,10 @@ proof fn can_still_fill(
 
   prove every k in 0..lots.size { most(lots[1..], totals, all, k) <= capacity(after, k) } by {
     capacity_after(unfilled, picks, after, k)
-    prove most(lots[1..], totals, all, k) <= most(lots, totals, all, k) <= capacity(unfilled, k)
-    prove picks.sum() + most(lots[1..], totals, all, k)
-      <= most(lots, totals, all, k + 1)
-      <= capacity(unfilled, k + 1)
+
+    // Either the picks left the capacity for k lots as it was, or they came out of that for k + 1.
+    prove most(lots[1..], totals, all, k) <= capacity(unfilled, k)
+    prove picks.sum() + most(lots[1..], totals, all, k) <= capacity(unfilled, k + 1)
   }
 }
 
