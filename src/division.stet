@@ -57,12 +57,12 @@ pub fn divide(lots: [Int], takers: [Taker], owed: [Int]) -> Division {
       and portion.owed == owed[j] + portion.share - portion.cases * one_case
   }
 
-  // Whoever got a leftover case was owed at least as much, before getting it, as anyone who was
-  // rounded down.
-  claim every winner in result.portions {
-    every loser in result.portions {
+  // Whoever got a leftover case was owed more, before getting it, than anyone who was rounded down,
+  // or was owed the same and is listed first.
+  claim every i, winner in result.portions {
+    every j, loser in result.portions {
       if winner.cases * one_case > winner.share and loser.cases * one_case < loser.share {
-        winner.owed + one_case >= loser.owed
+        winner.owed + one_case > loser.owed or winner.owed + one_case == loser.owed and i < j
       }
     }
   }

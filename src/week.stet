@@ -33,6 +33,20 @@ spec fn shortfall_of(
   })
 }
 
+// Nobody is rounded down so that a leftover case can go to a pantry that would be owed less without
+// it, or would be owed the same and is listed later. `owed` has each pantry's balance beforehand.
+spec fn serves_most_owed(kind: Division, owed: [Int]) -> Bool {
+  every winner in 0..owed.size {
+    every loser in 0..owed.size {
+      if shortfall(kind, winner) < 0 and shortfall(kind, loser) > 0 {
+        winner_owed = owed[winner] + shortfall(kind, winner) + one_case
+        loser_owed = owed[loser] + shortfall(kind, loser)
+        winner_owed > loser_owed or winner_owed == loser_owed and winner < loser
+      }
+    }
+  }
+}
+
 pub fn plan(stock: Stock, pantries: [Pantry], ledger: Ledger) -> Plan {
   // No pantry is sent more chilled cases than it can keep cold.
   claim every j, pantry in pantries { sent_to(result.chilled.placements, j) <= pantry.fridge_space }
@@ -51,6 +65,12 @@ pub fn plan(stock: Stock, pantries: [Pantry], ledger: Ledger) -> Plan {
   claim if pantries.any(pantry => pantry.need > 0) {
     result.dry.placements.all(placement => placement.unplaced == 0)
   }
+
+  // Leftovers go by the ledger, and for the dry ones, by this week's chilled rounding as well.
+  claim serves_most_owed(result.chilled, pantries.map(pantry => ledger.owed(pantry.name.key)))
+  claim serves_most_owed(result.dry, range_list(0, pantries.size).map(j => {
+    ledger.owed(pantries[j].name.key) + shortfall(result.chilled, j)
+  }))
 
   // Rounding costs or gains a pantry less than a case of each kind.
   claim every j in 0..pantries.size {

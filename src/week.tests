@@ -19,6 +19,24 @@ test "whoever loses the chilled leftover wins the dry one" {
   expect week.dry.placements[0].sent == [0, 1]
 }
 
+test "a tie goes to the pantry listed first this week, whatever its name, need or ledger row" {
+  var ledger = Ledger()
+  ledger.credit(Name("a"), -250_000)
+  ledger.credit(Name("b"), 250_000)
+  pantries = [pantry("a", 3, 9), pantry("b", 1, 9)]
+  listed = if each(false, true) { pantries.reversed() } else { copy pantries[..] }
+  expect plan(stock_of(1, 0), listed, ledger).chilled.placements[0].sent == [1, 0]
+  expect plan(stock_of(0, 1), listed, ledger).dry.placements[0].sent == [1, 0]
+}
+
+test "a millionth of a case in the ledger breaks a tie" {
+  var ledger = Ledger()
+  ledger.credit(Name("b"), 1)
+  pantries = [pantry("a", 1, 9), pantry("b", 1, 9)]
+  expect plan(stock_of(1, 0), pantries, ledger).chilled.placements[0].sent == [0, 1]
+  expect plan(stock_of(0, 1), pantries, ledger).dry.placements[0].sent == [0, 1]
+}
+
 test "a pantry that misses a week is still owed when it comes back" {
   both = [pantry("a", 1, 9), pantry("b", 1, 9)]
   first = plan(stock_of(0, 1), both, Ledger())
