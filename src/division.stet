@@ -27,11 +27,28 @@ pub spec fn accounts_for(placements: [Placement], lots: [Int], taker_count: Int)
   }
 }
 
+// `part` is within one case of `lot * total / all`, the lot's proportional part of `total` cases.
+pub spec fn is_proportional(part: Int, lot: Int, total: Int, all: Int) -> Bool {
+  (part * all - lot * total).abs() <= all
+}
+
+// Each taker's cases, and the unplaced ones, come from the lots in proportion to their sizes.
+pub spec fn mixes_evenly(placements: [Placement], lots: [Int]) -> Bool {
+  unplaced = placements.sum(placement => placement.unplaced)
+  placements.size == lots.size and every i, placement in placements {
+    is_proportional(placement.unplaced, lots[i], unplaced, lots.sum())
+      and every j, cases in placement.sent {
+        is_proportional(cases, lots[i], sent_to(placements, j), lots.sum())
+      }
+  }
+}
+
 // `owed` is what each taker is owed from earlier rounding, in millionths of a case.
 pub fn divide(lots: [Int], takers: [Taker], owed: [Int]) -> Division {
   require owed.size == takers.size
   proved require lots.all(lot => lot >= 0)
   claim result.portions.size == takers.size and accounts_for(result.placements, lots, takers.size)
+  claim mixes_evenly(result.placements, lots)
   claim every j, portion in result.portions {
     sent_to(result.placements, j) == portion.cases
       and portion.cases <= takers[j].room
@@ -82,5 +99,8 @@ pub fn divide(lots: [Int], takers: [Taker], owed: [Int]) -> Division {
   // just because it's listed last.
   rows = mix.deal(lots, cases + [fair.unplaced])
   placements = rows.map(row => Placement { sent: row[..takers.size], unplaced: row[takers.size] })
+  prove rows.sum(row => row.get(takers.size) else 0) == fair.unplaced
+  prove placements.sum(placement => placement.unplaced) == fair.unplaced
+  prove every j, portion in portions { sent_to(placements, j) == portion.cases }
   Division { portions, placements }
 }

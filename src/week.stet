@@ -1,5 +1,5 @@
 // Plans a whole week: the chilled cases, then the dry ones, and the ledger for next week.
-import ./division { Division, accounts_for, sent_to }
+import ./division { Division, accounts_for, mixes_evenly, sent_to }
 import ./ledger { Ledger, Name }
 import ./shares { Taker, Weight, one_case }
 
@@ -54,6 +54,17 @@ pub fn plan(stock: Stock, pantries: [Pantry], ledger: Ledger) -> Plan {
   // Every case is accounted for exactly once.
   claim accounts_for(result.chilled.placements, stock.chilled.map(lot => lot.cases), pantries.size)
   claim accounts_for(result.dry.placements, stock.dry.map(lot => lot.cases), pantries.size)
+
+  // The totals for the report's table agree with the packing lists.
+  claim result.chilled.portions.size == pantries.size and result.dry.portions.size == pantries.size
+  claim every j in 0..pantries.size {
+    result.chilled.portions[j].cases == sent_to(result.chilled.placements, j)
+      and result.dry.portions[j].cases == sent_to(result.dry.placements, j)
+  }
+
+  // Each pantry gets the items in the proportions in which they were donated.
+  claim mixes_evenly(result.chilled.placements, stock.chilled.map(lot => lot.cases))
+  claim mixes_evenly(result.dry.placements, stock.dry.map(lot => lot.cases))
 
   // No case is unplaced while a pantry that needs food could take it.
   claim every j, pantry in pantries {

@@ -57,6 +57,17 @@ test "a tiny pantry gets its turn, even beside a large one with no refrigerator"
   expect received == 7
 }
 
+test "each pantry, and the unplaced list, has some of every item" {
+  lots: List<Lot> = [Lot { item: "Milk", cases: 12 }, Lot { item: "Juice", cases: 6 }]
+  week = plan(
+    Stock { chilled: lots, dry: lots.reversed() },
+    [pantry("a", 2, 9), pantry("b", 1, 3)],
+    Ledger(),
+  )
+  expect week.chilled.placements.map(lot => lot.sent + [lot.unplaced]) == [[6, 2, 4], [3, 1, 2]]
+  expect week.dry.placements.map(lot => lot.sent + [lot.unplaced]) == [[4, 2, 0], [8, 4, 0]]
+}
+
 test "with no pantries, everything is unplaced" {
   week = plan(stock_of(2, 3), [], Ledger())
   expect week.chilled.placements[0].unplaced == 2 and week.dry.placements[0].unplaced == 3
