@@ -66,6 +66,11 @@ pub fn divide(lots: [Int], takers: [Taker], owed: [Int]) -> Division {
     result.placements.all(placement => placement.unplaced == 0)
   }
 
+  // The shares follow need, and add up to the cases that are placed.
+  claim shares.follow_need(result.portions.map(portion => portion.share), takers)
+  claim result.portions.sum(portion => portion.share)
+    == (lots.sum() - result.placements.sum(placement => placement.unplaced)) * one_case
+
   // Each taker gets its fair share rounded up or down, and the difference is added to what it's
   // owed.
   claim every j, portion in result.portions {
@@ -94,6 +99,8 @@ pub fn divide(lots: [Int], takers: [Taker], owed: [Int]) -> Division {
     share = fair.millionths[j]
     Portion { share, cases: cases[j], owed: owed[j] + share - cases[j] * one_case }
   })
+
+  prove portions.map(portion => portion.share) == fair.millionths
 
   // The unplaced cases are dealt like one more taker's, so that no item is left out altogether
   // just because it's listed last.

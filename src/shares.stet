@@ -1,6 +1,8 @@
 // Works out each pantry's fair share of some cases, before anything is rounded to whole cases.
 import ./rounding
 
+part proofs/shares
+
 // Shares and balances are counted in millionths of a case. Exact fractions would need a longer
 // denominator every week.
 pub const one_case = 1_000_000
@@ -11,8 +13,33 @@ pub type Weight = Int where it >= 0
 // `room` is the most cases that the pantry can take.
 pub data Taker { need: Weight, room: Size }
 
-// Taker i's share is exactly `amounts[i] / unit` cases.
-data Exact { amounts: List<i128>, unit: Int, unplaced: Int }
+// So many `cases` for so much `need`.
+pub spec data Rate { cases: Int, need: Int }
+
+// A taker's need at that rate, or its room if that's less, multiplied by `rate.need`.
+pub spec fn due(taker: Taker, rate: Rate) -> Int {
+  min(taker.need * rate.cases, taker.room * rate.need)
+}
+
+// The rate gives out exactly as many cases as these shares do, and each share is less than a
+// millionth of a case away from what's due.
+pub spec fn are_at_rate(millionths: [Int], takers: [Taker], rate: Rate) -> Bool {
+  rate.cases >= 0
+    and rate.need > 0
+    and millionths.size == takers.size
+    and millionths.sum() * rate.need == takers.sum(taker => due(taker, rate)) * one_case
+    and every i, taker in takers {
+      (millionths[i] * rate.need - due(taker, rate) * one_case).abs() < rate.need
+    }
+}
+
+// Every taker is served at one and the same rate, as far as its room allows.
+pub spec fn follow_need(millionths: [Int], takers: [Taker]) -> Bool {
+  any rate: Rate { are_at_rate(millionths, takers, rate) }
+}
+
+// Taker i's share is exactly `amounts[i] / unit` cases, which is what it's due at `rate`.
+data Exact { amounts: List<i128>, unit: Int, unplaced: Int, rate: ProofOnly<Rate> }
 
 // The takers that aren't full have `need` between them, and share `cases` in proportion to it.
 // If `need` is 0 then everyone is full, and nobody can take those cases.
@@ -73,18 +100,27 @@ fn exact_shares(cases: Size, takers: [Taker]) -> Exact {
     }
   }
 
+  claim result.rate.need == result.unit
+  claim every i, taker in takers { result.amounts[i] == due(taker, result.rate) }
+
   level = settle(cases, takers)
   if level.need == 0 {
     return Exact {
       amounts: takers.map(taker => i128(taker.limit())),
       unit: 1,
       unplaced: level.cases,
+      rate: proof_only(Rate { cases, need: 1 }),
     }
   }
 
   proof amounts_add_up(takers, level)
   prove level.cases >= 0
-  Exact { amounts: takers.map(taker => taker.amount(level)), unit: level.need, unplaced: 0 }
+  Exact {
+    amounts: takers.map(taker => taker.amount(level)),
+    unit: level.need,
+    unplaced: 0,
+    rate: proof_only(Rate { cases: level.cases, need: level.need }),
+  }
 }
 
 proof fn amounts_add_up(takers: [Taker], level: Level) {
@@ -108,6 +144,8 @@ pub fn fair_shares(cases: Size, takers: [Taker]) -> Shares {
     if result.unplaced > 0 and taker.need > 0 { result.millionths[i] == taker.room * one_case }
   }
 
+  claim follow_need(result.millionths, takers)
+
   // Each is less than a millionth of a case away from the exact share.
   spec exact_share = exact_shares(cases, takers)
   claim every i in 0..takers.size {
@@ -118,5 +156,9 @@ pub fn fair_shares(cases: Size, takers: [Taker]) -> Shares {
   exact = exact_shares(cases, takers)
   amounts = exact.amounts.map(amount => amount * one_case)
   millionths = rounding.round_all(amounts, exact.unit, List.filled(takers.size, 0))
+  prove millionths.sum() * exact.unit == exact.amounts.sum() * one_case
+  prove millionths.sum() == (cases - exact.unplaced) * one_case
+  prove exact.amounts.sum() == takers.sum(taker => due(taker, exact.rate))
+  prove are_at_rate(millionths, takers, exact.rate)
   Shares { millionths, unplaced: exact.unplaced }
 }

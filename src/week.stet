@@ -33,6 +33,13 @@ spec fn shortfall_of(
   })
 }
 
+// The shares follow need as far as there's room, and add up to the cases that aren't unplaced.
+spec fn is_shared_by_need(kind: Division, lots: [Lot], takers: [Taker]) -> Bool {
+  placed = lots.sum(lot => lot.cases) - kind.placements.sum(placement => placement.unplaced)
+  shares.follow_need(kind.portions.map(portion => portion.share), takers)
+    and kind.portions.sum(portion => portion.share) == placed * one_case
+}
+
 // Nobody is rounded down so that a leftover case can go to a pantry that would be owed less without
 // it, or would be owed the same and is listed later. `owed` has each pantry's balance beforehand.
 spec fn serves_most_owed(kind: Division, owed: [Int]) -> Bool {
@@ -77,6 +84,27 @@ pub fn plan(stock: Stock, pantries: [Pantry], ledger: Ledger) -> Plan {
     result.dry.placements.all(placement => placement.unplaced == 0)
   }
 
+  // Shares follow need. Refrigerator space limits the chilled ones, and has no say in the dry ones.
+  spec all_dry = stock.dry.sum(lot => lot.cases)
+  spec all_need = pantries.sum(pantry => pantry.need)
+  claim is_shared_by_need(result.chilled, stock.chilled, pantries.map(pantry => Taker {
+    need: pantry.need,
+    room: pantry.fridge_space,
+  }))
+
+  claim every j, pantry in pantries {
+    if all_need > 0 {
+      (result.dry.portions[j].share * all_need - all_dry * pantry.need * one_case).abs() < all_need
+    }
+  }
+
+  // Nothing is sent to a pantry that's closed.
+  claim every j, pantry in pantries {
+    if pantry.need == 0 {
+      sent_to(result.chilled.placements, j) == 0 and sent_to(result.dry.placements, j) == 0
+    }
+  }
+
   // Leftovers go by the ledger, and for the dry ones, by this week's chilled rounding as well.
   claim serves_most_owed(result.chilled, pantries.map(pantry => ledger.owed(pantry.name.key)))
   claim serves_most_owed(result.dry, range_list(0, pantries.size).map(j => {
@@ -104,10 +132,18 @@ pub fn plan(stock: Stock, pantries: [Pantry], ledger: Ledger) -> Plan {
   // Any pantry has room for all of the dry cases. This week's chilled rounding already counts.
   dry_lots: List<Int> = stock.dry.map(lot => lot.cases)
   dry_cases = dry_lots.sum()
-  dry = division.divide(
-    dry_lots,
-    pantries.map(pantry => Taker { need: pantry.need, room: dry_cases }),
-    chilled.portions.map(portion => portion.owed),
+  dry_takers = pantries.map(pantry => Taker { need: pantry.need, room: dry_cases })
+  dry = division.divide(dry_lots, dry_takers, chilled.portions.map(portion => portion.owed))
+  prove dry_takers.sum(taker => taker.need) == all_need and dry_cases == all_dry
+  prove if all_need > 0 { dry.placements.sum(placement => placement.unplaced) == 0 }
+  prove if all_need > 0 {
+    dry.portions.map(portion => portion.share).sum() == dry_cases * one_case
+  }
+
+  proof shares.in_proportion_given_room(
+    dry.portions.map(portion => portion.share),
+    dry_takers,
+    dry_cases,
   )
 
   var next_ledger = ledger

@@ -13,6 +13,13 @@ test "chilled cases that a pantry can't keep go elsewhere, and earn it nothing" 
   expect week.next_ledger.owed("a") == 0
 }
 
+test "what a full refrigerator can't take is shared by need, and so are the dry cases" {
+  pantries = [pantry("a", 4, 2), pantry("b", 3, 99), pantry("c", 1, 50), pantry("closed", 0, 99)]
+  week = plan(stock_of(18, 16), pantries, Ledger())
+  expect week.chilled.placements[0].sent == [2, 12, 4, 0]
+  expect week.dry.placements[0].sent == [8, 6, 2, 0]
+}
+
 test "whoever loses the chilled leftover wins the dry one" {
   week = plan(stock_of(1, 1), [pantry("a", 1, 9), pantry("b", 1, 9)], Ledger())
   expect week.chilled.placements[0].sent == [1, 0]
