@@ -33,8 +33,13 @@ fn is_chilled(row: csv.Reader) -> Bool {
 }
 
 pub fn read_pantries(text: Str) -> List<Pantry> {
+  claim if succeeds { week.are_listed_once(result) }
+
   var pantries = List<Pantry>(), keys = Set<Text>(), total_need = 0
   sheet.for_each_row(text, ["pantry", "need", "fridge_space"], row => {
+    invariant week.are_listed_once(pantries)
+    invariant every pantry in pantries { keys.has(pantry.name.key) }
+
     name = sheet.name(row, "pantry")
     if not keys.add(name.key) {
       fail Mistake { line: row.line, message: "{name.text} is listed twice" }

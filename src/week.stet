@@ -1,7 +1,11 @@
 // Plans a whole week: the chilled cases, then the dry ones, and the ledger for next week.
 import ./division { Division, accounts_for, mixes_evenly, sent_to }
+import ./drift
 import ./ledger { Ledger, Name }
+import ./rounding
 import ./shares { Taker, Weight, one_case }
+
+part history, proofs/week
 
 pub data Lot { item: Text, cases: Size }
 pub data Stock { chilled: List<Lot>, dry: List<Lot> }
@@ -11,25 +15,21 @@ pub data Pantry { name: Name, need: Weight, fridge_space: Size }
 
 pub data Plan { chilled: Division, dry: Division, next_ledger: Ledger }
 
+pub spec fn are_listed_once(pantries: [Pantry]) -> Bool {
+  every i, pantry in pantries {
+    every j, other in pantries { i == j or pantry.name.key != other.name.key }
+  }
+}
+
 // How much less than its share pantry j is sent, in millionths of a case.
 spec fn shortfall(kind: Division, j: Int) -> Int {
   (kind.portions.get(j)?.share else 0) - sent_to(kind.placements, j) * one_case
 }
 
-// The same for both kinds, and for the pantry with this key among the first `count`.
-spec fn shortfall_of(
-  key: Str,
-  pantries: [Pantry],
-  chilled: Division,
-  dry: Division,
-  count: Int,
-) -> Int {
+// The same for the pantry with this key among the first `count`, or 0 if there's none.
+spec fn shortfall_of(key: Str, pantries: [Pantry], kind: Division, count: Int) -> Int {
   range_list(0, count).sum(j => {
-    if pantries.get(j) is some(pantry) and pantry.name.key == key {
-      shortfall(chilled, j) + shortfall(dry, j)
-    } else {
-      0
-    }
+    if pantries.get(j) is some(pantry) and pantry.name.key == key { shortfall(kind, j) } else { 0 }
   })
 }
 
@@ -116,10 +116,16 @@ pub fn plan(stock: Stock, pantries: [Pantry], ledger: Ledger) -> Plan {
     shortfall(result.chilled, j).abs() < one_case and shortfall(result.dry, j).abs() < one_case
   }
 
-  // Each balance changes by just that, so a pantry that's away keeps its balance.
+  // One pantry's gain is another's loss.
+  claim range_list(0, pantries.size).sum(j => shortfall(result.chilled, j)) == 0
+  claim range_list(0, pantries.size).sum(j => shortfall(result.dry, j)) == 0
+
+  // Each balance changes by just its rounding, so a pantry that's away keeps its balance.
   claim every key: Text {
     result.next_ledger.owed(key)
-      == ledger.owed(key) + shortfall_of(key, pantries, result.chilled, result.dry, pantries.size)
+      == ledger.owed(key)
+        + shortfall_of(key, pantries, result.chilled, pantries.size)
+        + shortfall_of(key, pantries, result.dry, pantries.size)
   }
 
   owed = pantries.map(pantry => ledger.owed(pantry.name.key))
@@ -146,10 +152,16 @@ pub fn plan(stock: Stock, pantries: [Pantry], ledger: Ledger) -> Plan {
     dry_cases,
   )
 
+  proof shortfalls_cancel(chilled, owed)
+  proof shortfalls_cancel(dry, chilled.portions.map(portion => portion.owed))
+
   var next_ledger = ledger
   for j, pantry in pantries {
     invariant every key: Text {
-      next_ledger.owed(key) == ledger.owed(key) + shortfall_of(key, pantries, chilled, dry, j)
+      next_ledger.owed(key)
+        == ledger.owed(key)
+          + shortfall_of(key, pantries, chilled, j)
+          + shortfall_of(key, pantries, dry, j)
     }
 
     next_ledger.credit(pantry.name, dry.portions[j].owed - owed[j])

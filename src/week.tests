@@ -79,3 +79,80 @@ test "with no pantries, everything is unplaced" {
   week = plan(stock_of(2, 3), [], Ledger())
   expect week.chilled.placements[0].unplaced == 2 and week.dry.placements[0].unplaced == 3
 }
+
+test "a tiny pantry that joins late and misses weeks gets its turn, as others come and go" {
+  var ledger = Ledger(), visits = 0, received = 0
+  for number in 0..630 {
+    // The others always need 99 between them, so the tiny pantry's share is 0.05 of a case.
+    var pantries: List<Pantry> = [pantry("regular", 62, 9), pantry("visitor {number % 7}", 37, 9)]
+    is_here = number >= 30 and number % 3 == 0
+    if is_here { pantries.push(pantry("tiny", 1, 0)) }
+    week = plan(stock_of(3, 5), pantries, ledger)
+    ledger = week.next_ledger
+    if is_here {
+      visits += 1
+      received += week.dry.placements[0].sent[2]
+    }
+
+    expect ledger.owed("tiny") == visits * 50_000 - received * one_case
+    expect ledger.owed("tiny").abs() < one_case
+  }
+
+  expect visits == 200 and received == 10
+}
+
+test "newcomers who never come back don't keep a tiny pantry from its turn" {
+  var ledger = Ledger(), turns = List<Int>()
+  for number in 1..=60 {
+    week = plan(stock_of(0, 1), [pantry("new {number}", 19, 0), pantry("tiny", 1, 0)], ledger)
+    ledger = week.next_ledger
+    if week.dry.placements[0].sent[1] == 1 { turns.push(number) }
+  }
+
+  expect turns == [20, 40, 60]
+}
+
+// Two pantries come each week, with needs that make them tie, which leaves them a whole case apart.
+test "the worst weeks take five pantries almost to the proved limit of two cases" {
+  var ledger = Ledger()
+  for number in 0..200 {
+    (first, second) = ("{number % 4}", "{number % 4 + 1}")
+    gap = ledger.owed(second) - ledger.owed(first)
+    pantries = [pantry(first, one_case + gap, 0), pantry(second, one_case - gap, 0)]
+    ledger = plan(stock_of(0, 1), pantries, ledger).next_ledger
+  }
+
+  expect 1_999_000 < ledger.owed("4") <= 2 * one_case
+  expect 1_999_000 < -ledger.owed("0") <= 2 * one_case
+}
+
+type Who = oak | elm | ash | fir | yew
+type Small = Int where 0 <= it <= 30
+data Visit { who: Who, need: Small, fridge_space: Small }
+
+test "balances add up to 0 and stay small, whoever comes and in whatever order" (
+  weeks: List<(Small, Small, List<Visit>)>,
+) {
+  var ledger = Ledger(), ever_seen = Set<Who>()
+  for (chilled, dry, visits) in weeks {
+    var pantries = List<Pantry>(), here = Set<Who>()
+    for visit in visits {
+      if here.add(visit.who) {
+        pantries.push(pantry(visit.who.name, visit.need, visit.fridge_space))
+      }
+    }
+
+    ever_seen.add_all(here)
+    ledger = plan(stock_of(chilled, dry), pantries, ledger).next_ledger
+    owed = ledger.accounts.values().map(account => account.owed)
+    expect owed.size == ever_seen.size and owed.sum() == 0
+    expect owed.all(balance => 2 * balance.abs() <= (ever_seen.size - 1) * one_case)
+  }
+}
+
+test "a run of weeks passes each ledger on" {
+  both = Week { stock: stock_of(0, 1), pantries: [pantry("a", 1, 0), pantry("b", 1, 0)] }
+  alone = Week { stock: stock_of(0, 1), pantries: [pantry("a", 1, 0)] }
+  plans = plan_weeks([both, alone, both], ["a", "b"])
+  expect plans.map(week => week.dry.placements[0].sent) == [[1, 0], [1], [0, 1]]
+}
