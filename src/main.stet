@@ -25,6 +25,11 @@ data Options {
 
 Options is cli.Cli { cases as "CASES", pantries as "PANTRIES", out as "-o --out" }
 
+// The only file that's ever written is the one that `run` saves, and a command only runs one week.
+claim never uses files except [files.read, io.update]
+claim before io.update(_, _, _, _) inside run { not io.update called }
+claim before run(_) { not run called }
+
 data Failure { exit_code: u8, message: Text }
 
 fn refused(take message: Text) -> Failure { Failure { exit_code: 2, message } }
@@ -42,6 +47,8 @@ fn load<T: Owned>(file: cli.File, parse: fn(Str) -> T fails Mistake) -> T {
 
 // If last week's ledger were overwritten, running the command again would count this week twice.
 fn check_is_not_output(input: cli.File, out: cli.File) {
+  claim if succeeds { io.is_same_file(input.path(), out.path()) returned false }
+
   is_output = io.is_same_file(input.path(), out.path()) catch e { fail refused(e.unquoted()) }
   if is_output {
     fail refused("{out.path()} is one of the inputs; give --out a new name")
@@ -50,6 +57,8 @@ fn check_is_not_output(input: cli.File, out: cli.File) {
 
 // A file that already holds this very ledger is no obstacle, so the same command can be run again.
 fn save_ledger(out: cli.File, contents: Str, may_replace: Bool) {
+  claim before io.update(path, _, _, _) { identical(path, out.path()) }
+
   io.update(out.path(), existing => {
     if existing is some(other) and other != contents.bytes and not may_replace {
       fail refused("{out.path()} already exists; give --out a new name, or add --replace")
@@ -64,6 +73,44 @@ fn save_ledger(out: cli.File, contents: Str, may_replace: Bool) {
 fn run(options: Options) {
   // Nobody acts on a plan whose ledger wasn't saved.
   claim before io.write_stdout(_) { io.update returned _ }
+
+  // Only --out is saved, and only once each input has been found to be a different file.
+  claim before save_ledger(out, _, may_replace) {
+    identical(out, options.out)
+      and may_replace == options.replace
+      and check_is_not_output(options.cases, out) returned _
+      and check_is_not_output(options.pantries, out) returned _
+      and if options.ledger is some(file) { check_is_not_output(file, out) returned _ }
+  }
+
+  // There's one plan, and it's made from what the three readers returned.
+  claim week.plan.calls.size <= 1
+  claim before week.plan(stock, pantries, ledger) {
+    (last inputs.read_stock returned read_stock and identical(read_stock, stock))
+      and (last inputs.read_pantries returned read_pantries and read_pantries == pantries)
+      and if options.ledger is none {
+        ledger.accounts.is_empty()
+      } else {
+        last ledger_file.read returned read_ledger and identical(read_ledger, ledger)
+      }
+  }
+
+  // What's saved is that plan's ledger, and what's printed is its report.
+  claim before ledger_file.write(written) {
+    last week.plan returned plan and identical(written, plan.next_ledger)
+  }
+
+  claim before save_ledger(_, contents, _) {
+    last ledger_file.write returned text and contents == text
+  }
+
+  claim before report.write(stock, pantries, ledger, reported) {
+    last week.plan(stock, pantries, ledger) returned plan and identical(reported, plan)
+  }
+
+  claim before io.write_stdout(printed) {
+    last report.write returned text and printed == text.bytes
+  }
 
   stock = load(options.cases, inputs.read_stock)
   pantries = load(options.pantries, inputs.read_pantries)
