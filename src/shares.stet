@@ -67,13 +67,24 @@ fn settle(cases: Size, takers: [Taker]) -> Level {
   claim result.need == takers.sum(taker => if taker.is_full(result) { 0 } else { taker.need })
 
   var level = Level { cases, need: takers.sum(taker => taker.need) }
+  spec var previous = Level { cases: -1, need: 1 }  // Only those with no need are full at this one.
   loop {
+    invariant is_left_at(previous, level, cases, takers)
+    invariant level.cases >= 0
+    invariant every taker in takers {
+      if taker.is_full(previous) { taker.is_full(level) }
+    }
+
+    decreases level.need
+
     next = Level {
       cases: cases - takers.sum(taker => if taker.is_full(level) { taker.limit() } else { 0 }),
       need: takers.sum(taker => if taker.is_full(level) { 0 } else { taker.need }),
     }
 
     if next == level { return level }
+    proof level_rises(previous, level, next, cases, takers)
+    spec previous = level
     level = next
   }
 }

@@ -55,6 +55,8 @@ spec fn serves_most_owed(kind: Division, owed: [Int]) -> Bool {
 }
 
 pub fn plan(stock: Stock, pantries: [Pantry], ledger: Ledger) -> Plan {
+  claim terminates
+
   // No pantry is sent more chilled cases than it can keep cold.
   claim every j, pantry in pantries { sent_to(result.chilled.placements, j) <= pantry.fridge_space }
 

@@ -1,4 +1,4 @@
-// Why shares are in plain proportion to need when nobody is short of room.
+// Why shares are in plain proportion to need when nobody is short of room, and why `settle` ends.
 part of shares
 
 pub proof fn in_proportion_given_room(millionths: [Int], takers: [Taker], cases: Int) {
@@ -62,4 +62,42 @@ proof fn due_in_proportion(takers: [Taker], cases: Int, rate: Rate, i: Int) {
 proof fn same_fraction(number: Int, a: Int, b: Int, c: Int, d: Int) {
   require b > 0, d > 0, a * d == c * b, (number * b - a).abs() < b
   claim (number * d - c).abs() < d
+}
+
+// `left` is what remains to be shared after filling those that are full at `level`.
+spec fn is_left_at(level: Level, left: Level, cases: Int, takers: [Taker]) -> Bool {
+  left.cases == cases - takers.sum(taker => if taker.is_full(level) { taker.limit() } else { 0 })
+    and left.need == takers.sum(taker => if taker.is_full(level) { 0 } else { taker.need })
+}
+
+// Those that have just filled up took no more than their part, so the others' parts don't shrink.
+proof fn level_rises(previous: Level, level: Level, next: Level, cases: Int, takers: [Taker]) {
+  require is_left_at(previous, level, cases, takers), is_left_at(level, next, cases, takers)
+  require every taker in takers {
+    if taker.is_full(previous) { taker.is_full(level) }
+  }
+
+  require level.cases >= 0, next != level
+  claim 0 <= next.need < level.need and next.cases >= 0
+  claim every taker in takers {
+    if taker.is_full(level) { taker.is_full(next) }
+  }
+
+  newly_full_take_no_more(previous, level, takers)
+  prove 0 <= next.need < level.need
+  prove level.cases * next.need <= next.cases * level.need
+}
+
+proof fn newly_full_take_no_more(previous: Level, level: Level, takers: [Taker]) {
+  require every taker in takers {
+    if taker.is_full(previous) { taker.is_full(level) }
+  }
+
+  spec taken = takers.sum(taker => if taker.is_full(level) { taker.limit() } else { 0 })
+    - takers.sum(taker => if taker.is_full(previous) { taker.limit() } else { 0 })
+  spec met = takers.sum(taker => if taker.is_full(previous) { 0 } else { taker.need })
+    - takers.sum(taker => if taker.is_full(level) { 0 } else { taker.need })
+  claim met >= 0 and taken * level.need <= level.cases * met and if met == 0 { taken == 0 }
+
+  if takers.size > 0 { newly_full_take_no_more(previous, level, takers[1..]) }
 }
