@@ -27,6 +27,7 @@ Options is cli.Cli { cases as "CASES", pantries as "PANTRIES", out as "-o --out"
 
 // The only file that's ever written is the one that `run` saves, and a command only runs one week.
 claim never uses files except [files.read, io.update]
+claim never uses io.update except [save_ledger]
 claim before io.update(_, _, _, _) inside run { not io.update called }
 claim before run(_) { not run called }
 
