@@ -19,7 +19,8 @@ def write_csv(path, header, rows):
 
 
 def run(lots, pantries, is_first):
-    """Returns each printed list as {item: cases}, and the new ledger, which it keeps for next time."""
+    """Returns each printed list as {item: cases}, the numbers in each row of the table, and the new
+    ledger, which it keeps for next time."""
     write_csv("cases.csv", "item,cases,chilled", lots)
     write_csv("pantries.csv", "pantry,need,fridge_space", pantries)
     start = ["--first-week"] if is_first else ["--ledger", "last.csv"]
@@ -27,15 +28,20 @@ def run(lots, pantries, is_first):
     report = subprocess.run(command, check=True, stdout=subprocess.PIPE, text=True).stdout
     os.replace("next.csv", "last.csv")
 
-    lists = {"UNPLACED": Counter()}
+    lists, table = {"UNPLACED": Counter()}, {}
     for section in report.split("\n\n"):
         heading, *lines = section.splitlines()
         if heading.endswith((" case", " cases")):
             items = Counter({line.split()[1]: int(line.split()[0]) for line in lines})
             assert sum(items.values()) == int(heading.split()[-2])
             lists[heading.split()[0].rstrip(":")] = items
+        elif heading.split()[0] == "Fridge":
+            table = {name: list(map(Fraction, cells)) for name, *cells in map(str.split, lines[1:])}
+
+    donated, unplaced = sum(cases for _, cases, _ in lots), sum(lists["UNPLACED"].values())
+    assert f" donated: {donated - unplaced} sent, {unplaced} unplaced.\n" in report
     with open("last.csv") as file:
-        return lists, {row["pantry"]: Fraction(row["owed"]) for row in csv.DictReader(file)}
+        return lists, table, {row["pantry"]: Fraction(row["owed"]) for row in csv.DictReader(file)}
 
 
 def exact_shares(cases, needs, rooms):
@@ -54,9 +60,45 @@ def exact_shares(cases, needs, rooms):
     return shares
 
 
+def rounded(amounts, owed):
+    """Rounds down, and hands out the leftovers one at a time, each to whoever would be owed most."""
+    wholes = {name: amount // 1 for name, amount in amounts.items()}
+    waiting = {name: owed.get(name, 0) + amount % 1 for name, amount in amounts.items() if amount % 1}
+    for _ in range(int(sum(amounts.values())) - sum(wholes.values())):
+        winner = max(waiting, key=waiting.get)  # Of several that tie, max returns the first.
+        wholes[winner] += 1
+        del waiting[winner]
+    return wholes
+
+
+def check_exactly(lots, pantries, before, lists, table, after):
+    """Keeps shares to a millionth, as NOTES.md says, which leaves one right answer even in a tie."""
+    owed = dict(before or {})
+    needs = {name: need for name, need, _ in pantries}
+    rows = {name: [need, space] for name, need, space in pantries}
+    for kind in ["yes", "no"]:
+        stock = {item: cases for item, cases, chilled in lots if chilled == kind}
+        total = sum(stock.values())
+        rooms = {name: space if kind == "yes" else total for name, _, space in pantries}
+        exact = exact_shares(total, needs, rooms)
+        millionths = rounded({name: share / MILLIONTH for name, share in exact.items()}, {})
+        shares = {name: count * MILLIONTH for name, count in millionths.items()}
+        for name, sent in rounded(shares, owed).items():
+            assert sum(lists[name][item] for item in stock) == sent, (name, lots, pantries, before)
+            owed[name] = owed.get(name, 0) + shares[name] - sent
+            rows[name] += [shares[name], sent]
+
+    assert after == owed and list(table) == list(rows)
+    for name, row in rows.items():
+        row += [(before or {}).get(name, 0), owed[name]]
+        assert len(table[name]) == len(row)
+        assert all(abs(shown - number) <= Fraction(1, 200) for shown, number in zip(table[name], row))
+
+
 def check_week(lots, pantries, before):
     """Runs one week on the ledger `before`, or none in the first week, and returns the new one."""
-    lists, after = run(lots, pantries, before is None)
+    lists, table, after = run(lots, pantries, before is None)
+    check_exactly(lots, pantries, before, lists, table, after)
     owed = dict(before or {})
     needs = {name: need for name, need, _ in pantries}
     for item, cases, _ in lots:
@@ -85,6 +127,10 @@ def check_week(lots, pantries, before):
     return after
 
 
+def check_balances_are_small(ledger):
+    assert all(abs(owed) <= Fraction(len(ledger) - 1, 2) for owed in ledger.values())
+
+
 def random_lots(count, most):
     return [[f"item{i}", rng.randint(0, most), rng.choice(["yes", "no"])] for i in range(count)]
 
@@ -97,10 +143,31 @@ for _ in range(208):
     names = rng.sample("ABCDEFG", rng.randint(0, 7))
     pantries = [[name, rng.choice([0, 1, 7, 7, 40, 300]), rng.randint(0, 12)] for name in names]
     ledger = check_week(random_lots(rng.randint(0, 6), 15), pantries, ledger)
+    check_balances_are_small(ledger)
 
 # A very large food bank.
 pantries = [[f"p{j}", rng.randint(1, 5000), rng.randint(0, 900)] for j in range(1000)]
 check_week(random_lots(500, 3000), pantries, None)
+
+# Two years that are full of ties: equal needs, shares in halves or quarters, and a changing order.
+ledger = None
+for _ in range(104):
+    pantries = [[name, 5, 99] for name in rng.sample("ABCDE", rng.choice([2, 4]))]
+    ledger = check_week(random_lots(3, 5), pantries, ledger)
+    check_balances_are_small(ledger)
+
+# A tiny pantry joins late and comes every other week, for a twentieth of a case each time, while
+# the others are replaced one by one. It's never a whole case behind or ahead.
+ledger, visits, turns = None, 0, 0
+for week in range(170):
+    pantries = [[f"p{week // 20 + j}", need, 9] for j, need in enumerate([50, 30, 19])]
+    if week >= 10 and week % 2 == 0:
+        pantries.append(["tiny", 1, 0])
+        visits += 1
+    ledger = check_week([["milk", 7, "yes"], ["rice", 5, "no"]], pantries, ledger)
+    turns = Fraction(visits, 20) - ledger.get("tiny", 0)
+    assert abs(ledger.get("tiny", 0)) < 1
+assert (visits, turns) == (80, 4)
 
 # The largest numbers that are accepted.
 trillion = 10**12
