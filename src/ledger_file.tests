@@ -37,6 +37,14 @@ test "any ledger reads back" (balances: List<(Text, i32)>) {
   expect read(write(ledger)) == ledger
 }
 
+test "a balance of up to a trillion reads back, and a larger one is refused" {
+  sign = each(1, -1)
+  most = 1_000_000_000_000_000_000
+  ledger = ledger_of([("Oak", sign * (most - each(0, 1)))])
+  expect read(write(ledger)) == ledger
+  expect read(write(ledger_of([("Oak", sign * (most + 1))]))) fails Mistake { line: 2, .. }
+}
+
 test "a damaged ledger is refused" {
   expect read(each("", "pantry,need,fridge_space\nOak,1,1\n")) fails Mistake { line: 1, .. }
   row = each("oak,0.5", ",0.5", "Elm", "Elm,", "Elm,half", "Elm,0.1234567", "Elm,-2e12", "Elm,0,5")

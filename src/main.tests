@@ -32,6 +32,16 @@ test "each week's ledger goes into the next" with scenarios {
   })
 }
 
+test "a pantry that comes back, typed another way, is still owed" with scenarios {
+  with_tool(() => {
+    write_file("pantries", "pantry,need,fridge_space\nOak,1,0\n")
+    expect run_command("cases pantries --ledger last --out 1").exit_code == 0
+    write_file("pantries", "pantry,need,fridge_space\nAsh,1,0\n ELM ,1,0\n")
+    expect run_command("cases pantries --ledger 1 --out 2").stdout.contains("ELM: 1 case\n")
+    expect read_file("2") == "pantry,owed\n\"Oak\",\"-0.500000\"\nELM,0.000000\nAsh,0.500000\n"
+  })
+}
+
 test "running a week again changes nothing" with scenarios {
   with_tool(() => {
     first = run_command("cases pantries --ledger last --out next")
