@@ -11,6 +11,9 @@ another.
   leftover case, and the tiny pantries would never get their turn.
 - **Is a case of one food as good as a case of another?** Yes. A pantry has one balance, counted in
   cases. Each week it gets a proportional mix of the items, but nothing remembers which items.
+- **Should a pantry that's owed several cases get them back at once?** No. It only ever gets its
+  share rounded up, so it catches up by less than a case of each kind in a week. Rule 8 says how far
+  behind it can be, and contrived weeks do come close to that.
 
 ## Rules that must always hold
 1. No pantry is sent more chilled cases than it can keep cold.
@@ -19,10 +22,12 @@ another.
 4. A pantry gets its share by need, rounded up or down to a whole case, of the chilled cases and of
    the dry ones. What a full refrigerator can't take is shared among the others, also by need.
 5. A leftover case goes to the pantry that is owed most, of those whose share has a fraction, so a
-   tiny pantry still gets its turn.
+   tiny pantry still gets its turn. A tie goes to the one that's listed first that week.
 6. The ledger records what each pantry gained or lost by rounding, and nothing else. No balance is
    forgotten, even in a week that its pantry misses.
 7. A run never damages the files that it reads, and running it twice doesn't count a week twice.
+8. Unless the ledger has been edited, no balance is more than (n - 1) / 2 cases from 0, where n is
+   the number of pantries that have ever taken part.
 
 ## Other rules
 - Names match whatever their case and the spaces around them. A pantry that's listed twice, in the
@@ -31,9 +36,11 @@ another.
 - Headings may be in any order and any case, with a space for the underscore. Blank rows are skipped.
 - `chilled` also takes y, n, true and false. A blank cell in any of the named columns is refused.
 - A need or a balance has at most 6 decimal places. Every number, the total of the cases and the
-  total of the needs may be up to a trillion, which keeps the arithmetic exact.
+  total of the needs may be up to a trillion, which keeps the arithmetic exact. A balance that was
+  edited to almost a trillion can grow past it, and is then saved, but refused the next week.
 - Shares and balances are kept to a millionth of a case, so thirds can leave a balance of 0.000001,
-  and a share of less than a millionth may count as nothing. The report rounds to hundredths.
+  and a share of less than a millionth may count as nothing. A millionth is enough to break a tie,
+  though the report rounds to hundredths.
 - Unplaced cases are taken from all the items in proportion, and aren't carried to next week.
 - A run needs `--ledger` or `--first-week`, so that forgetting the ledger doesn't erase the balances.
 - A new pantry starts at 0. The report notes that, unless the ledger is empty, and also notes each

@@ -41,28 +41,52 @@ The chilled cases are divided first, and then the dry ones.
 3. Each pantry's cases are made up of the items in the proportions in which they were donated.
 
 ## What's proved
-For every plan that the program works out:
+**Of every week's plan** (src/week.stet), for any cases, pantries and ledger:
 
-- No pantry is sent more chilled cases than it has space for.
+- No pantry is sent more chilled cases than it has space for, and one with a need of 0 gets nothing.
 - Each item's cases add up exactly to those that are sent and those that are unplaced.
 - A chilled case is only unplaced if every pantry with a need is full, and a dry one only if no
   pantry has a need.
+- A pantry's dry share is in proportion to its need. Chilled shares give every pantry the same
+  amount for its need, or its space if that's less. Both are right to a millionth of a case, and the
+  pantry is sent each of them rounded up or down.
+- Nobody is rounded down so that a leftover case can go to a pantry that would be owed less, or
+  would be owed the same and is listed later. That counts the ledger, and for a dry case, this
+  week's chilled rounding too.
+- A pantry's part of each item is within one case of its proportional part, and so is the part
+  that's unplaced.
 - Each balance changes by exactly the pantry's shares less what it's sent, which is under one case
-  of each kind. A pantry that's away keeps its balance.
+  of each kind. Those changes add up to 0, and a pantry that's away keeps its balance.
+- Working out the plan never goes on forever.
 
-For the steps that make the plan, given their numbers:
+**Over any number of weeks** (src/history.stet), however pantries join, miss weeks, come back or
+change their needs:
 
-- Shares are in proportion to need among the pantries with room to spare, to a millionth of a case,
-  and no pantry's share is larger for its need than theirs.
-- Nobody is rounded down so that a leftover case can go to a pantry that's owed less.
-- A pantry's part of each item is within one case of its proportional part.
+- If n pantries have taken part, all that one has been sent is within (n - 1) / 2 cases of the total
+  of its shares. So among five pantries, a tiny one has had a case by the time that its shares add
+  up to more than two.
 
-It's also proved that a plan is only printed after its ledger has been saved.
+That's the worst case. It starts from `--first-week`, and supposes that each week gets the last
+one's ledger unchanged. It doesn't cover a ledger whose balances were edited, or that lost a row.
+
+**Of the command** (src/main.stet):
+
+- It makes one plan, from the cases, pantries and ledger as they were read, and a list of pantries
+  that's been read has no name twice. The report and the new ledger are both made from that plan.
+- It saves nothing but `--out`, once, after finding that this isn't one of the inputs.
+- A plan is only printed after its ledger has been saved.
 
 ## What's only tested
-- Reading the files, passing the right needs and balances to those steps, and printing and saving
-  the result. test/weeks.py checks all of that against exact fractions.
-- That a tiny pantry does get its turn over many weeks, and that balances stay small.
-- That inputs are never overwritten, and that a crash leaves a whole ledger or none.
-- That a run finishes, and that its arithmetic fits at the largest numbers allowed. Overflow is
-  also checked at run time, and would stop the run rather than give a wrong plan.
+- The proofs stop at the text. Reading the files, deciding that two spellings are one name, laying
+  out the report, and writing a ledger that reads back the same are tested. test/weeks.py checks the
+  built program's lists, table and ledger against exact fractions, ties included.
+- That in some ordinary runs of weeks, with pantries coming and going, a tiny pantry does better
+  than the proved limit, and is never a whole case behind.
+- That an input is recognized under another name, such as a link, that any other file is only
+  overwritten with `--replace`, and that running a week again changes nothing.
+- That a crash leaves a whole ledger or none, and that two runs at once don't interfere.
+- That a run is quick, and that its arithmetic fits at the largest numbers allowed.
+
+## What's checked at run time
+Overflow, and indexes that are out of range. Either would stop the run rather than give a wrong
+plan, and the proofs don't rule out such a stop.
