@@ -100,13 +100,10 @@ pub fn divide(lots: [Int], takers: [Taker], owed: [Int]) -> Division {
     Portion { share, cases: cases[j], owed: owed[j] + share - cases[j] * one_case }
   })
 
-  prove portions.map(portion => portion.share) == fair.millionths
-
   // The unplaced cases are dealt like one more taker's, so that no item is left out altogether
   // just because it's listed last.
   rows = mix.deal(lots, cases + [fair.unplaced])
   placements = rows.map(row => Placement { sent: row[..takers.size], unplaced: row[takers.size] })
-  prove rows.sum(row => row.get(takers.size) else 0) == fair.unplaced
   prove placements.sum(placement => placement.unplaced) == fair.unplaced
   prove every j, portion in portions { sent_to(placements, j) == portion.cases }
   Division { portions, placements }

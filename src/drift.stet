@@ -29,8 +29,6 @@ pub spec fn are_close(owed: [Int]) -> Bool {
 pub proof fn zeros_are_close(owed: [Int]) {
   require every balance in owed { balance == 0 }
   claim are_close(owed)
-
-  prove every group: Group { owed_to(group.members, owed) == 0 }
 }
 
 // With n pantries, nobody is more than (n - 1) / 2 cases behind or ahead.
@@ -44,7 +42,11 @@ pub proof fn close_is_small(owed: [Int], i: Int) {
   move_one(everybody, owed, i)
   prove owed_to(nobody, owed) == 0 and nobody.count(member => member) == 0
   prove owed_to(everybody, owed) == owed.sum() and everybody.count(member => member) == owed.size
+
+  // It can't be far behind, since it's a group of one.
   prove is_within_limit(Group { members: moved(nobody, i) }, owed)
+
+  // It can't be far ahead, since the group of all the others would be as far behind.
   prove is_within_limit(Group { members: moved(everybody, i) }, owed)
 }
 
@@ -86,7 +88,6 @@ proof fn stays_within_limit(group: Group, before: [Int], after: [Int], loser: In
 
   if loser == after.size or winner == after.size {
     owed_no_more(group.members, before, after)
-    prove is_within_limit(group, before)
   } else if not group.members[loser] or after[loser] <= before[loser] {
     stays_within_limit(group, before, after, loser + 1, winner)
   } else if group.members[winner] or after[winner] >= before[winner] {

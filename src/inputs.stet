@@ -37,7 +37,6 @@ pub fn read_pantries(text: Str) -> List<Pantry> {
 
   var pantries = List<Pantry>(), keys = Set<Text>(), total_need = 0
   sheet.for_each_row(text, ["pantry", "need", "fridge_space"], row => {
-    invariant week.are_listed_once(pantries)
     invariant every pantry in pantries { keys.has(pantry.name.key) }
 
     name = sheet.name(row, "pantry")

@@ -69,9 +69,8 @@ fn settle(cases: Size, takers: [Taker]) -> Level {
   var level = Level { cases, need: takers.sum(taker => taker.need) }
   spec var previous = Level { cases: -1, need: 1 }  // Only those with no need are full at this one.
   loop {
-    invariant is_left_at(previous, level, cases, takers)
-    invariant level.cases >= 0
-    invariant every taker in takers {
+    // `level` is what those full at `previous` left over, and they're still full at it.
+    invariant is_left_at(previous, level, cases, takers) and every taker in takers {
       if taker.is_full(previous) { taker.is_full(level) }
     }
 
@@ -169,7 +168,6 @@ pub fn fair_shares(cases: Size, takers: [Taker]) -> Shares {
   millionths = rounding.round_all(amounts, exact.unit, List.filled(takers.size, 0))
   prove millionths.sum() * exact.unit == exact.amounts.sum() * one_case
   prove millionths.sum() == (cases - exact.unplaced) * one_case
-  prove exact.amounts.sum() == takers.sum(taker => due(taker, exact.rate))
   prove are_at_rate(millionths, takers, exact.rate)
   Shares { millionths, unplaced: exact.unplaced }
 }

@@ -15,7 +15,6 @@ pub proof fn in_proportion_given_room(millionths: [Int], takers: [Taker], cases:
   prove every rate: Rate {
     if is_all_placed and are_at_rate(millionths, takers, rate) { is_in_proportion }
   } by {
-    prove takers.sum(taker => due(taker, rate)) == cases * rate.need
     prove every i, taker in takers {
       (millionths[i] * all_need - cases * taker.need * one_case).abs() < all_need
     } by {
@@ -84,8 +83,6 @@ proof fn level_rises(previous: Level, level: Level, next: Level, cases: Int, tak
   }
 
   newly_full_take_no_more(previous, level, takers)
-  prove 0 <= next.need < level.need
-  prove level.cases * next.need <= next.cases * level.need
 }
 
 proof fn newly_full_take_no_more(previous: Level, level: Level, takers: [Taker]) {

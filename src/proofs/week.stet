@@ -5,9 +5,6 @@ proof fn shortfalls_cancel(kind: Division, owed: [Int]) {
   require kind.portions.size == owed.size, kind.portions.sum(portion => portion.owed) == owed.sum()
   require every j, portion in kind.portions { portion.owed == owed[j] + shortfall(kind, j) }
   claim range_list(0, owed.size).sum(j => shortfall(kind, j)) == 0
-
-  spec shortfalls = range_list(0, owed.size).map(j => shortfall(kind, j))
-  rounding.sums_add(owed, shortfalls, kind.portions.map(portion => portion.owed))
 }
 
 spec fn balances(ledger: Ledger, roster: [Text]) -> [Int] { roster.map(key => ledger.owed(key)) }
@@ -51,12 +48,6 @@ proof fn round_is_fair(
       roster.map(key => shortfall_of(key, pantries, kind, pantries.size)),
       after,
     )
-  }
-
-  prove every j, pantry in pantries {
-    shortfall_of(pantry.name.key, pantries, kind, pantries.size) == shortfall(kind, j)
-  } by {
-    shortfall_by_key(pantry.name.key, pantries, kind, pantries.size)
   }
 
   prove every i, key in roster {
