@@ -127,3 +127,15 @@ test "two commands at once act as if one ran after the other" (
 ) with scenarios {
   with_tool(() => check_concurrent(first.arguments, second.arguments))
 }
+
+// A name that's pasted from an e-mail or a web page often has such a character in it.
+test "a pantry that's listed twice isn't sent two refrigerators' worth" with scenarios {
+  again = each("Oak\u{a0}St", "Oak  St", "Oak St\u{200b}")
+  with_tool(() => {
+    write_file("cases", "item,cases,chilled\nMilk,4,yes\n")
+    write_file("pantries", "pantry,need,fridge_space\nOak St,1,2\n{again},1,2\n")
+    result = run_command("cases pantries --first-week --out next")
+    expect result.stdout == "" and result.exit_code == 1
+    expect result.stderr.contains("pantries, line 3: ") and result.stderr.contains("listed twice")
+  })
+}
