@@ -30,8 +30,10 @@ another.
    the number of pantries that have ever taken part.
 
 ## Other rules
-- Names match whatever their case and the spaces around them. A pantry that's listed twice, in the
-  pantries or in the ledger, is refused.
+- Names and headings match whatever their case, the spaces around them, the kind and number of
+  spaces between their words, and any invisible characters. A cell that shows nothing is blank.
+- A pantry that's listed twice, in the pantries or in the ledger, is refused. But ledger rows whose
+  names differ only in their inner spaces or invisible characters are added together.
 - Rows for the same item and the same storage are added together.
 - Headings may be in any order and any case, with a space for the underscore. Blank rows are skipped.
 - `chilled` also takes y, n, true and false. A blank cell in any of the named columns is refused.

@@ -4,8 +4,17 @@ import unicode
 // A name as someone typed it. Two names with the same key mean the same thing.
 pub type Name { pub readonly text: Text, pub readonly key: Text }
 
-pub fn Name.new(typed: Str) -> Name {
-  Name { text: unicode.trim(typed), key: unicode.name_key(typed) }
+pub fn Name.new(typed: Str) -> Name { Name { text: unicode.trim(typed), key: key_of(typed) } }
+
+// Ignores case, and whatever a reader wouldn't notice: invisible characters, and the kind and
+// number of the spaces. It's empty if the text shows nothing.
+pub fn key_of(typed: Str) -> Text {
+  var visible = ""
+  for character in typed.chars {
+    if not unicode.is_default_ignorable(character) { visible.push_char(character) }
+  }
+
+  unicode.name_key(unicode.words(visible).join(" "))
 }
 
 // `owed` is in millionths of a case. It's negative if the pantry has had more than its share.

@@ -1,5 +1,6 @@
 // The ledger as a CSV file, which a person can read and correct.
 import csv
+import unicode
 import ./ledger { Ledger, Name }
 import ./sheet { Millionths, Mistake }
 
@@ -7,11 +8,13 @@ data Entry { pantry: Text, owed: Millionths }
 
 Entry is csv.Csv { is_saved = true }
 
+// Rows whose names differ only in their inner spaces or in invisible characters aren't refused but
+// added together, since a ledger that an earlier version wrote can have both.
 pub fn read(text: Str) -> Ledger {
-  var ledger = Ledger()
+  var ledger = Ledger(), spellings = Set<Text>()
   sheet.for_each_row(text, ["pantry", "owed"], row => {
     (name, owed) = read_entry(row)
-    if ledger.accounts.has(name.key) {
+    if not spellings.add(unicode.name_key(name.text)) {
       fail Mistake { line: row.line, message: "{name.text} is listed twice" }
     }
 

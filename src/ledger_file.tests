@@ -24,6 +24,11 @@ test "a ledger that a spreadsheet has saved again" {
     == ledger_of([("Oak", 250_000), ("Elm", 1), ("Ash", 0)])
 }
 
+test "two accounts that an earlier version kept for one pantry become one" {
+  expect read("pantry,owed\nOak\u{a0}St,0.5\nElm,-0.25\nOak St,-0.25\n")
+    == ledger_of([("Oak St", 250_000), ("Elm", -250_000)])
+}
+
 test "awkward names read back" {
   name =
     each("Café", "007", "'007", "'tis", "'=x", "''", "a\nb", "\"q\"", "-1", "a,=b", "true", "@")
@@ -32,7 +37,7 @@ test "awkward names read back" {
 }
 
 test "any ledger reads back" (balances: List<(Text, i32)>) {
-  named = balances.filter(((pantry, _)) => not Name(pantry).text.is_empty())
+  named = balances.filter(((pantry, _)) => not Name(pantry).key.is_empty())
   ledger = ledger_of(named.map(((pantry, owed)) => (pantry, Int(owed))))
   expect read(write(ledger)) == ledger
 }

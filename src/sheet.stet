@@ -1,7 +1,7 @@
 // Reads CSV files that a person keeps in a spreadsheet.
 import csv
 import unicode
-import ./ledger { Name }
+import ./ledger { Name, key_of }
 
 pub data Mistake { line: Int, message: Text }
 
@@ -16,7 +16,7 @@ pub type Millionths = Decimal(6)
 pub fn for_each_row(text: Str, columns: [Str], handle: fn(csv.Reader) fails Mistake) {
   {
     var reader = csv.named_reader(text, ',')
-    reader.rename_columns(heading => unicode.name_key(heading).replace(" ", "_"))
+    reader.rename_columns(heading => key_of(heading).replace(" ", "_"))
     for column in columns {
       if not reader.names.has(column) {
         message = "there's no column called {column}; expected the headings {columns.join(",")}"
@@ -25,12 +25,14 @@ pub fn for_each_row(text: Str, columns: [Str], handle: fn(csv.Reader) fails Mist
     }
 
     while reader.next() {
-      if reader.row.any(each => not unicode.trim(each).is_empty()) { handle(reader) }
+      if reader.row.any(each => not is_blank(each)) { handle(reader) }
     }
   } catch csv.ParseError(e) {
     fail Mistake { line: e.line, message: "{e.kind.message()}" }
   }
 }
+
+fn is_blank(text: Str) -> Bool { key_of(text).is_empty() }
 
 pub fn cell(row: csv.Reader, column: Str) -> Text {
   unicode.trim(row.get(column) else panic("for_each_row has checked the headings"))
@@ -38,13 +40,13 @@ pub fn cell(row: csv.Reader, column: Str) -> Text {
 
 pub fn bad_cell(row: csv.Reader, column: Str, expected: Str) -> Mistake {
   found = cell(row, column)
-  shown = if found.is_empty() { "blank" } else { "\"{found}\"" }
+  shown = if is_blank(found) { "blank" } else { "\"{found}\"" }
   Mistake { line: row.line, message: "{column} must be {expected}, not {shown}" }
 }
 
 pub fn name(row: csv.Reader, column: Str) -> Name {
   typed = cell(row, column)
-  if typed.is_empty() { fail bad_cell(row, column, "a name") }
+  if is_blank(typed) { fail bad_cell(row, column, "a name") }
   Name(typed)
 }
 
