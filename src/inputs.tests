@@ -50,3 +50,13 @@ test "mistakes in the pantries" {
   expect pantry_mistake("Oak,{each("", "-1", "many", "0.0000001", "1e30")},1")
     .starts_with("2: need must be a number")
 }
+
+test "columns that aren't used may share a heading" {
+  text = "pantry,Contact,Phone,Contact,Phone,need,fridge_space\nOak,Ann,555,Bo,556,1,2\n"
+  expect read_pantries(text) == [Pantry { name: Name("Oak"), need: 1_000_000, fridge_space: 2 }]
+}
+
+test "a blank row is skipped, above the headings or with too few commas" {
+  text = each(",,\nitem,cases,chilled\nRice,4,no\n", "item,cases,chilled\nRice,4,no\n \n")
+  expect read_stock(text).dry == [Lot { item: "Rice", cases: 4 }]
+}
