@@ -90,3 +90,71 @@ test "a name that shows nothing is blank" (spelling: Spelling) {
     message: "pantry must be a name, not blank",
   }
 }
+
+table Unused | text: Str {
+  empty      | ""
+  space      | " "
+  notes      | "Notes"
+  same_notes | "NOTES"
+  quoted     | "\"a, b\""
+}
+
+table Blank | text: Str {
+  empty     | ""
+  spaces    | " \t"
+  invisible | "\u{200b}"
+  narrow    | ","
+  three     | ",,"
+  wide      | ", ,\"\",,,,,,,,,,,,"
+}
+
+// What a sheet may have besides its data, and where.
+data Clutter { columns: List<(u8, Unused, Unused)>, rows: List<(u8, Blank)> }
+
+// Adds the clutter to a plain file, in which the headings come first.
+fn Clutter.added_to(self, plain: Str) -> List<Text> {
+  var lines = List<Text>()
+  for i, line in plain.lines() {
+    var cells = line.split(',').map(each => "{each}")
+    for (at, heading, content) in @columns {
+      cells.insert(Int(at) % (cells.size + 1), if i == 0 { heading.text } else { content.text })
+    }
+
+    lines.push(cells.join(","))
+  }
+
+  for (at, blank) in @rows { lines.insert(Int(at) % (lines.size + 1), blank.text) }
+  lines
+}
+
+test "other columns and blank rows make no difference to any file" (clutter: Clutter) {
+  cases = "item,cases,chilled\nMilk,3,yes\nRice,4,no"
+  expect inputs.read_stock(clutter.added_to(cases).join("\n")) == inputs.read_stock(cases)
+
+  pantries = "pantry,need,fridge_space\nOak,3,2\nElm,1,0"
+  expect inputs.read_pantries(clutter.added_to(pantries).join("\n"))
+    == inputs.read_pantries(pantries)
+
+  ledger = "pantry,owed\nOak,0.5\n'007,-0.5"
+  expect ledger_file.read(clutter.added_to(ledger).join("\n")) == ledger_file.read(ledger)
+}
+
+fn line_of_mistake(cases: Str) -> Int? {
+  _ = inputs.read_stock(cases) catch mistake { return mistake.line }
+  none
+}
+
+test "other columns and blank rows don't hide a mistake, or where it is" (clutter: Clutter) {
+  // Each has the word "wrong" on the line at fault.
+  for plain in [
+    "item,cases,wrong\nRice,4,no",
+    "item,cases,chilled,CASES,wrong\nRice,4,no,5,x",
+    "item,cases,chilled\nRice,4,no\nTea,wrong,no",
+    "item,cases,chilled\nRice,4,no\nwrong,4",
+    "item,chilled,cases\nRice,no,4\nwrong,no,1,200",
+  ] {
+    lines = clutter.added_to(plain)
+    at = lines.find_where(line => line.contains("wrong")) else panic("each has the word")
+    expect line_of_mistake(lines.join("\n")) == at + 1
+  }
+}
