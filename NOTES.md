@@ -35,7 +35,8 @@ another.
 - A pantry that's listed twice, in the pantries or in the ledger, is refused. But ledger rows whose
   names differ only in their inner spaces or invisible characters are added together.
 - Rows for the same item and the same storage are added together.
-- Headings may be in any order and any case, with a space for the underscore. Blank rows are skipped.
+- Headings may be in any order, with a space for the underscore. Only those that are used have to be
+  unique. Blank rows are skipped, even above the headings, and any other has a cell for each heading.
 - `chilled` also takes y, n, true and false. A blank cell in any of the named columns is refused.
 - A need or a balance has at most 6 decimal places. Every number, the total of the cases and the
   total of the needs may be up to a trillion, which keeps the arithmetic exact. A balance that was

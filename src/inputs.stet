@@ -1,7 +1,6 @@
 // Reads the week's two files: the donated cases and the pantries.
-import csv
 import ./shares { Weight }
-import ./sheet { Millionths, Mistake }
+import ./sheet { Millionths, Mistake, Row }
 import ./week { Lot, Pantry, Stock }
 
 // Rows for the same item and the same storage, as from two donors, are added together.
@@ -24,7 +23,7 @@ pub fn read_stock(text: Str) -> Stock {
 }
 
 // A blank is refused, since guessing "no" could send milk to a pantry with no refrigerator.
-fn is_chilled(row: csv.Reader) -> Bool {
+fn is_chilled(row: Row) -> Bool {
   match sheet.cell(row, "chilled").lower_ascii() {
     "yes" | "y" | "true" => true
     "no" | "n" | "false" => false
@@ -56,7 +55,7 @@ pub fn read_pantries(text: Str) -> List<Pantry> {
   pantries
 }
 
-fn read_need(row: csv.Reader) -> Weight {
+fn read_need(row: Row) -> Weight {
   if Millionths.read(sheet.cell(row, "need")) is some(need) and need >= 0 { return need.units }
   fail sheet.bad_cell(row, "need", "a number from 0 to a trillion, with at most 6 decimal places")
 }

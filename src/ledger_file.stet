@@ -2,7 +2,7 @@
 import csv
 import unicode
 import ./ledger { Ledger, Name }
-import ./sheet { Millionths, Mistake }
+import ./sheet { Millionths, Mistake, Row }
 
 data Entry { pantry: Text, owed: Millionths }
 
@@ -24,10 +24,10 @@ pub fn read(text: Str) -> Ledger {
   ledger
 }
 
-fn read_entry(row: csv.Reader) -> (Name, Int) {
+fn read_entry(row: Row) -> (Name, Int) {
   _ = sheet.name(row, "pantry")
   expected = "a number of cases within a trillion of 0, with at most 6 decimal places"
-  options = csv.RecordOptions { trim_cells: true, unescape_formulas: true }
+  options = csv.RecordOptions { unescape_formulas: true }
   entry = row.decode<Entry>(options) catch _ { fail sheet.bad_cell(row, "owed", expected) }
   limit = Millionths(sheet.largest)
   if not (-limit <= entry.owed <= limit) { fail sheet.bad_cell(row, "owed", expected) }

@@ -11,46 +11,93 @@ pub const largest = 1_000_000_000_000
 
 pub type Millionths = Decimal(6)
 
-// Passes on each row that isn't blank. Headings may be in any order and any case, with spaces for
-// underscores, and columns that aren't asked for are ignored.
-pub fn for_each_row(text: Str, columns: [Str], handle: fn(csv.Reader) fails Mistake) {
-  {
-    var reader = csv.named_reader(text, ',')
-    reader.rename_columns(heading => key_of(heading).replace(" ", "_"))
-    for column in columns {
-      if not reader.names.has(column) {
-        message = "there's no column called {column}; expected the headings {columns.join(",")}"
-        fail Mistake { line: 1, message }
-      }
+// The cells of the columns that were asked for, by their headings.
+pub type Row { pub readonly line: Int, cells: Map<Text, Text> }
+
+// Reads the row as a record, as a type that's saved must be for Stet to check its layout. The
+// library only decodes under headings that are all different, so it's given just these cells.
+pub fn Row.decode<T: csv.Csv + Owned>(self, options: csv.RecordOptions) -> T {
+  var text = ""
+  csv.add_exact_row(edit text, @cells.keys(), ',')
+  csv.add_exact_row(edit text, @cells.values(), ',')
+  var reader = csv.named_reader(text, ',')
+  if not reader.next() { panic("a row was just written") }
+  reader.decode<T>(options)
+}
+
+// Passes on each row below the headings that isn't blank. Headings may be in any order and any
+// case, with spaces for underscores, and columns that aren't asked for are ignored.
+pub fn for_each_row(text: Str, columns: [Str], handle: fn(Row) fails Mistake) {
+  var reader = csv.reader(text, ',')
+  has_headings = next_filled_row(edit reader)
+  headings = if has_headings { Headings(reader.row, reader.line) } else { Headings([], 1) }
+  positions = headings.positions_of(columns)
+  while next_filled_row(edit reader) {
+    // An unquoted comma, as in 1,200, would move the later cells under the wrong headings.
+    if reader.row.size != headings.keys.size {
+      fail Mistake { line: reader.line, message: "{csv.ErrorKind.wrong_cell_count.message()}" }
     }
 
+    var cells = Map<Text, Text>()
+    for column, at in positions { cells[column] = unicode.trim(reader.row[at]) }
+    handle(Row { line: reader.line, cells })
+  }
+}
+
+// Moves to the next row that isn't blank, and returns false if there's none.
+fn next_filled_row(edit reader: csv.Reader) -> Bool {
+  {
     while reader.next() {
-      if reader.row.any(each => not is_blank(each)) { handle(reader) }
+      if not reader.row.all(each => is_blank(each)) { return true }
     }
   } catch csv.ParseError(e) {
     fail Mistake { line: e.line, message: "{e.kind.message()}" }
   }
+
+  false
+}
+
+type Headings { keys: List<Text>, line: Int }
+
+fn Headings.new(cells: [Text], line: Int) -> Headings {
+  Headings { keys: cells.map(heading => key_of(heading).replace(" ", "_")), line }
+}
+
+fn Headings.positions_of(self, columns: [Str]) -> Map<Text, Int> {
+  var positions = Map<Text, Int>()
+  for column in columns {
+    positions[column] = @keys.find_where(key => key == column) else {
+      message = "there's no column called {column}; expected the headings {columns.join(",")}"
+      fail Mistake { line: @line, message }
+    }
+
+    if @keys.count(key => key == column) > 1 {
+      fail Mistake { line: @line, message: "there's more than one column called {column}" }
+    }
+  }
+
+  positions
 }
 
 fn is_blank(text: Str) -> Bool { key_of(text).is_empty() }
 
-pub fn cell(row: csv.Reader, column: Str) -> Text {
-  unicode.trim(row.get(column) else panic("for_each_row has checked the headings"))
+pub fn cell(row: Row, column: Str) -> Text {
+  row.cells.get(column) else panic("the column is one that for_each_row was asked for")
 }
 
-pub fn bad_cell(row: csv.Reader, column: Str, expected: Str) -> Mistake {
+pub fn bad_cell(row: Row, column: Str, expected: Str) -> Mistake {
   found = cell(row, column)
   shown = if is_blank(found) { "blank" } else { "\"{found}\"" }
   Mistake { line: row.line, message: "{column} must be {expected}, not {shown}" }
 }
 
-pub fn name(row: csv.Reader, column: Str) -> Name {
+pub fn name(row: Row, column: Str) -> Name {
   typed = cell(row, column)
   if is_blank(typed) { fail bad_cell(row, column, "a name") }
   Name(typed)
 }
 
-pub fn count(row: csv.Reader, column: Str) -> Size {
+pub fn count(row: Row, column: Str) -> Size {
   if cell(row, column).to_int() is some(number) and 0 <= number <= largest { return number }
   fail bad_cell(row, column, "a whole number from 0 to a trillion")
 }
