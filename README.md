@@ -71,8 +71,9 @@ one's ledger unchanged. It doesn't cover a ledger whose balances were edited, or
 
 **Of the command** (src/main.stet):
 
-- It makes at most one plan, from the cases, pantries and ledger as they were read, and a list of
-  pantries that's been read has no name twice. The report and the new ledger come from that plan.
+- It makes at most one plan, from the cases, pantries and ledger as they were read from the files
+  that you named, and a list of pantries that's been read has no name twice. The report and the new
+  ledger's text come from that plan.
 - It saves nothing but `--out`, once, after finding that this isn't one of the inputs.
 - A plan is only printed after its ledger has been saved.
 
@@ -80,7 +81,8 @@ one's ledger unchanged. It doesn't cover a ledger whose balances were edited, or
 - The proofs stop at the text. Reading the files, deciding that two spellings are one name, laying
   out the report, and writing a ledger that reads back the same are tested. test/weeks.py checks the
   built program's lists, table and ledger against exact fractions, ties included.
-- That valid files are accepted, and that the command then does save the ledger and print the plan.
+- That valid files are accepted, and that the command then does put the new ledger's text in
+  `--out`, and print the plan.
 - That in some ordinary runs of weeks, with pantries coming and going, a tiny pantry does better
   than the proved limit, and is never a whole case behind.
 - That an input is recognized under another name, such as a link, that any other file is only

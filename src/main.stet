@@ -74,6 +74,7 @@ fn save_ledger(out: cli.File, contents: Str, may_replace: Bool) {
 fn run(options: Options) {
   // Nobody acts on a plan whose ledger wasn't saved.
   claim before io.write_stdout(_) { io.update returned _ }
+  claim never uses Console except [io.write_stdout]
 
   // Only --out is saved, and only once each input has been found to be a different file.
   claim before save_ledger(out, _, may_replace) {
@@ -82,6 +83,20 @@ fn run(options: Options) {
       and check_is_not_output(options.cases, out) returned _
       and check_is_not_output(options.pantries, out) returned _
       and if options.ledger is some(file) { check_is_not_output(file, out) returned _ }
+  }
+
+  // Each reader is given the text of the file that the command line names for it.
+  claim before inputs.read_stock(text) {
+    last io.read_text(options.cases.path(), _) returned contents and text == contents
+  }
+
+  claim before inputs.read_pantries(text) {
+    last io.read_text(options.pantries.path(), _) returned contents and text == contents
+  }
+
+  claim before ledger_file.read(text) {
+    options.ledger is some(file)
+      and (last io.read_text(file.path(), _) returned contents and text == contents)
   }
 
   // There's one plan, and it's made from what the three readers returned.
