@@ -10,10 +10,23 @@ another.
   later weeks. A pantry with no refrigerator would build up credit without end and win every
   leftover case, and the tiny pantries would never get their turn.
 - **Is a case of one food as good as a case of another?** Yes. A pantry has one balance, counted in
-  cases. Each week it gets a proportional mix of the items, but nothing remembers which items.
+  cases. Each week it gets a proportional mix of the items, but nothing remembers which items. So
+  a scarce item can go to the same pantry every time: with 1 case of formula and 9 of rice a week,
+  the first of two equal pantries gets all 52 cases of formula in a year. The alternative is a
+  balance for each item.
 - **Should a pantry that's owed several cases get them back at once?** No. It only ever gets its
   share rounded up, so it catches up by less than a case of each kind in a week. Rule 8 says how far
   behind it can be, and contrived weeks do come close to that.
+- **Should a row called "Total" be refused?** No. In the pantries it's taken for a pantry, and is
+  sent about half of the food, under that name. The alternative is to reserve such names.
+- **Should a quoted cell be allowed to span lines?** Yes, since spreadsheets save notes and addresses
+  that way. But in a file that's typed by hand, two ditto marks (") in an unused column make one such
+  cell, and the second one's row is left out with no warning. The alternative is to refuse them all.
+- **Are names that differ in punctuation the same, as St. Anne's and St. Anne’s?** No. If both are
+  listed, each gets a share and a refrigerator's worth. The alternative is to ignore punctuation.
+- **Should a ledger with headings and no rows be accepted?** Yes, as a first week with no pantries
+  writes one. So if all of a ledger's rows are deleted, everyone starts at 0 with no note. The
+  alternative is to note each pantry as new whenever `--ledger` is given.
 
 ## Rules that must always hold
 1. No pantry is sent more chilled cases than it can keep cold.
