@@ -139,3 +139,26 @@ test "a pantry that's listed twice isn't sent two refrigerators' worth" with sce
     expect result.stderr.contains("pantries, line 3: ") and result.stderr.contains("listed twice")
   })
 }
+
+// Runs a first week, and expects it to stop at a mistake in a file, with nothing printed or saved.
+fn expect_mistake(cases: Str, pantries: Str, message: Str) {
+  with_tool(() => {
+    write_file("cases", cases)
+    write_file("pantries", pantries)
+    expect run_command("cases pantries --first-week --out next") == failure(1, message)
+    expect read_file("next") is none
+  })
+}
+
+const ditto_message = "this looks like a ditto mark (\"); type the value in its place"
+
+test "ditto marks don't swallow a row of the cases" with scenarios {
+  cases = "item,cases,chilled,donor\nRice,10,no,Acme\nBeans,6,no,\"\nPasta,20,no,\"\n"
+  expect_mistake(cases, pantries_csv, "cases, line 3: {ditto_message}")
+}
+
+test "ditto marks don't give one pantry another's refrigerator" with scenarios {
+  cases = "item,cases,chilled\nRice,10,no\nMilk,4,yes\n"
+  pantries = "pantry,day,need,fridge_space\nOak,Monday,30,2\nElm,\",10,0\nAsh,\",50,9\n"
+  expect_mistake(cases, pantries, "pantries, line 3: {ditto_message}")
+}
