@@ -158,3 +158,96 @@ test "other columns and blank rows don't hide a mistake, or where it is" (clutte
     expect line_of_mistake(lines.join("\n")) == at + 1
   }
 }
+
+table LineBreak | text: Str {
+  lf            | "\n"
+  cr_lf         | "\r\n"
+}
+
+// What can follow a ditto mark without anyone seeing it.
+table Padding | text: Str {
+  nothing     | ""
+  spaces      | "  "
+  tab         | "\t"
+  no_break    | "\u{a0}"
+  invisible   | " \u{200b}"
+}
+
+// Each has unused columns at the start, in the middle and at the end.
+table Weekly | plain: Str {
+  cases      | "a,item,b,cases,chilled,c\n,Rice,x,4,no,x\nx,Milk,,2,yes,\nx,Tea,x,1,no,x"
+  pantries   | "a,pantry,b,need,fridge_space,c\n,Oak,x,4,0,x\nx,Elm,,2,9,\nx,Ash,x,1,3,x"
+}
+
+fn Weekly.mistake_in(self, text: Str) -> Mistake? {
+  {
+    match self {
+      :cases => _ = inputs.read_stock(text)
+      :pantries => _ = inputs.read_pantries(text)
+    }
+  } catch mistake {
+    return mistake
+  }
+
+  none
+}
+
+data Spot { row: u8, column: u8 }
+
+// Puts a ditto mark in each of these cells. Only the first is padded, since anything after a
+// closing quote is refused by itself.
+fn with_dittos(plain: Str, spots: [Spot], padding: Padding, line_break: LineBreak) -> Text {
+  var rows = plain.lines().map(line => line.split(',').map(each => "{each}"))
+  for spot in spots { rows[Int(spot.row) % 4][Int(spot.column) % 6] = "\"" }
+  (before, after) = rows.map(row => row.join(",")).join(line_break.text).cut('"')
+  "{before}\"{padding.text}{after else panic("there's a spot")}"
+}
+
+test "nothing is read from a file with ditto marks, wherever they are" (
+  file: Weekly,
+  spots: List<Spot>,
+  padding: Padding,
+  line_break: LineBreak,
+) {
+  expect file.mistake_in(file.plain) is none
+
+  // Two in one column leave every row with the right number of cells, so always try those.
+  for column in 0..6 {
+    for (upper, lower) in [(1, 2), (1, 3), (2, 3), (0, 1), (0, 3)] {
+      pair = [upper, lower].map(row => Spot { row: u8(row), column: u8(column) })
+      mistake = file.mistake_in(with_dittos(file.plain, pair, padding, line_break))
+      expect mistake is some(found) and found.line == upper + 1 and found.message.contains("ditto")
+      expect file.mistake_in(with_dittos(file.plain, pair + spots, padding, line_break)) is not none
+    }
+  }
+}
+
+table Piece | text: Str {
+  word      | "Dock"
+  quote     | "\"\""
+  space     | " "
+  comma     | ","
+  lf        | "\n"
+  cr_lf     | "\r\n"
+}
+
+test "a quoted cell is only refused if it spans lines, and begins as a ditto mark's does" (
+  file: Weekly,
+  pieces: List<Piece>,
+) {
+  quoted = "\"{pieces.map(piece => piece.text).join("")}\""
+  is_ditto = pieces.any(piece => piece is :lf | :cr_lf)
+    and pieces.first_where(piece => piece is not :space) is some(:comma | :lf | :cr_lf)
+
+  // The cell ends the last row, or else a row of its own that has nothing else.
+  mistake = file.mistake_in("{file.plain.trim_suffix("x")}{quoted}")
+  expect mistake?.line == if is_ditto { 4 } else { none }
+  if is_ditto {
+    expect file.mistake_in("{file.plain}\n,{quoted}") is some(found)
+      and found.line == 5
+      and found.message.contains("ditto")
+  }
+
+  // The program writes the ledger, and a name in it may begin with anything.
+  expect ledger_file.read("pantry,owed,note\nOak,0.5,{quoted}").owed("oak") == 500_000
+}
