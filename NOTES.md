@@ -19,9 +19,6 @@ another.
   behind it can be, and contrived weeks do come close to that.
 - **Should a row called "Total" be refused?** No. In the pantries it's taken for a pantry, and is
   sent about half of the food, under that name. The alternative is to reserve such names.
-- **Should a quoted cell be allowed to span lines?** Yes, since spreadsheets save notes and addresses
-  that way. But in a file that's typed by hand, two ditto marks (") in an unused column make one such
-  cell, and the second one's row is left out with no warning. The alternative is to refuse them all.
 - **Are names that differ in punctuation the same, as St. Anne's and St. Anne’s?** No. If both are
   listed, each gets a share and a refrigerator's worth. The alternative is to ignore punctuation.
 - **Should a ledger with headings and no rows be accepted?** Yes, as a first week with no pantries
@@ -41,6 +38,8 @@ another.
 7. A run never damages the files that it reads, and running it twice doesn't count a week twice.
 8. Unless the ledger has been edited, no balance is more than (n - 1) / 2 cases from 0, where n is
    the number of pantries that have ever taken part.
+9. A ditto mark in the cases or the pantries never silently drops a row, or gives one row another's
+   numbers. README.md says what counts as one.
 
 ## Other rules
 - Names and headings match whatever their case, the spaces around them, the kind and number of

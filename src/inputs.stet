@@ -6,7 +6,7 @@ import ./week { Lot, Pantry, Stock }
 // Rows for the same item and the same storage, as from two donors, are added together.
 pub fn read_stock(text: Str) -> Stock {
   var chilled = Map<Text, Lot>(), dry = Map<Text, Lot>(), total = 0
-  sheet.for_each_row(text, ["item", "cases", "chilled"], row => {
+  sheet.for_each_row(text, ["item", "cases", "chilled"], dittos: :refuse, row => {
     item = sheet.name(row, "item")
     cases = sheet.count(row, "cases")
     total += cases
@@ -35,7 +35,7 @@ pub fn read_pantries(text: Str) -> List<Pantry> {
   claim if succeeds { week.are_listed_once(result) }
 
   var pantries = List<Pantry>(), keys = Set<Text>(), total_need = 0
-  sheet.for_each_row(text, ["pantry", "need", "fridge_space"], row => {
+  sheet.for_each_row(text, ["pantry", "need", "fridge_space"], dittos: :refuse, row => {
     invariant every pantry in pantries { keys.has(pantry.name.key) }
 
     name = sheet.name(row, "pantry")

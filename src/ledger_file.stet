@@ -12,7 +12,9 @@ Entry is csv.Csv { is_saved = true }
 // added together, since a ledger that an earlier version wrote can have both.
 pub fn read(text: Str) -> Ledger {
   var ledger = Ledger(), spellings = Set<Text>()
-  sheet.for_each_row(text, ["pantry", "owed"], row => {
+
+  // The program writes this file, and an earlier version could save a name that looks like a ditto.
+  sheet.for_each_row(text, ["pantry", "owed"], dittos: :allow, row => {
     (name, owed) = read_entry(row)
     if not spellings.add(unicode.name_key(name.text)) {
       fail Mistake { line: row.line, message: "{name.text} is listed twice" }

@@ -55,3 +55,7 @@ test "a damaged ledger is refused" {
   row = each("oak,0.5", ",0.5", "Elm", "Elm,", "Elm,half", "Elm,0.1234567", "Elm,-2e12", "Elm,0,5")
   expect read("pantry,owed\nOak,0.5\n{row}\n") fails Mistake { line: 3, .. }
 }
+
+test "a name that looks like a ditto mark still opens" {
+  expect read("pantry,owed\n\",10,0\nAsh\",0.5\n") == ledger_of([(",10,0\nAsh", 500_000)])
+}

@@ -25,14 +25,17 @@ pub fn Row.decode<T: csv.Csv + Owned>(self, options: csv.RecordOptions) -> T {
   reader.decode<T>(options)
 }
 
+// Whether to refuse a cell that looks like a ditto mark, or to read it as any other.
+pub type Dittos = refuse | allow
+
 // Passes on each row below the headings that isn't blank. Headings may be in any order and any
 // case, with spaces for underscores, and columns that aren't asked for are ignored.
-pub fn for_each_row(text: Str, columns: [Str], handle: fn(Row) fails Mistake) {
+pub fn for_each_row(text: Str, columns: [Str], dittos: Dittos, handle: fn(Row) fails Mistake) {
   var reader = csv.reader(text, ',')
-  has_headings = next_filled_row(edit reader)
+  has_headings = next_filled_row(edit reader, dittos)
   headings = if has_headings { Headings(reader.row, reader.line) } else { Headings([], 1) }
   positions = headings.positions_of(columns)
-  while next_filled_row(edit reader) {
+  while next_filled_row(edit reader, dittos) {
     // An unquoted comma, as in 1,200, would move the later cells under the wrong headings.
     if reader.row.size != headings.keys.size {
       fail Mistake { line: reader.line, message: "{csv.ErrorKind.wrong_cell_count.message()}" }
@@ -45,9 +48,14 @@ pub fn for_each_row(text: Str, columns: [Str], handle: fn(Row) fails Mistake) {
 }
 
 // Moves to the next row that isn't blank, and returns false if there's none.
-fn next_filled_row(edit reader: csv.Reader) -> Bool {
+fn next_filled_row(edit reader: csv.Reader, dittos: Dittos) -> Bool {
   {
     while reader.next() {
+      if dittos is :refuse and reader.row.any(each => looks_like_ditto(each)) {
+        message = "this looks like a ditto mark (\"); type the value in its place"
+        fail Mistake { line: reader.line, message }
+      }
+
       if not reader.row.all(each => is_blank(each)) { return true }
     }
   } catch csv.ParseError(e) {
@@ -55,6 +63,15 @@ fn next_filled_row(edit reader: csv.Reader) -> Bool {
   }
 
   false
+}
+
+const line_breaks = ascii_set("\r\n")
+const cell_ends = ascii_set(",\r\n")
+
+// To CSV, a ditto mark opens a quoted cell, which takes in everything up to the next one. So its
+// text begins with the comma or the line break that was meant to end the mark's own cell.
+fn looks_like_ditto(text: Str) -> Bool {
+  text.bytes.find_in(line_breaks) is not none and is_blank(text.split_in(cell_ends)[0])
 }
 
 type Headings { keys: List<Text>, line: Int }

@@ -54,6 +54,11 @@ fn Spelling.of(self, words: Str) -> Text {
   "\"{typed}\""
 }
 
+// The cases and the pantries refuse such a cell, as they do a ditto mark at the end of a row.
+fn Spelling.begins_with_line_break(self) -> Bool { @is_padded and @gap is :wrapped }
+
+const ditto_message = "this looks like a ditto mark (\"); type the value in its place"
+
 test "two names are the same in every file just when they read the same" (
   place: Place,
   spelling: Spelling,
@@ -63,32 +68,50 @@ test "two names are the same in every file just when they read the same" (
     (name, other) = (spelling.of(place.words), other_spelling.of(other_place.words))
     is_same = place == other_place
 
+    ledger = ledger_file.read("pantry,owed\n{name},0.5\n")
+    if not other_spelling.begins_with_line_break() {
+      listed = inputs.read_pantries("pantry,need,fridge_space\n{other},1,2\n")
+      expect ledger.owed(listed[0].name.key) == if is_same { 500_000 } else { 0 }
+    }
+
     pantries = "pantry,need,fridge_space\n{name},1,2\n{other},1,2\n"
+    cases = "item,cases,chilled\n{name},1,no\n{other},2,no\n"
+    if spelling.begins_with_line_break() or other_spelling.begins_with_line_break() {
+      expect Weekly.pantries.mistake_in(pantries)?.message == ditto_message
+      expect Weekly.cases.mistake_in(cases)?.message == ditto_message
+      continue
+    }
+
     if is_same {
       expect inputs.read_pantries(pantries) fails Mistake { .. }
     } else {
       expect inputs.read_pantries(pantries).size == 2
     }
 
-    stock = inputs.read_stock("item,cases,chilled\n{name},1,no\n{other},2,no\n")
+    stock = inputs.read_stock(cases)
     expect stock.dry.map(lot => lot.cases) == if is_same { [3][..] } else { [1, 2][..] }
-
-    ledger = ledger_file.read("pantry,owed\n{name},0.5\n")
-    listed = inputs.read_pantries("pantry,need,fridge_space\n{other},1,2\n")
-    expect ledger.owed(listed[0].name.key) == if is_same { 500_000 } else { 0 }
   }
 }
 
 test "a heading is found however it's spelled" (spelling: Spelling) {
   headings = "{spelling.of("pantry")},{spelling.of("need")},{spelling.of("fridge space")}"
-  expect inputs.read_pantries("{headings}\nOak,1,2\n")[0].fridge_space == 2
+  text = "{headings}\nOak,1,2\n"
+  if spelling.begins_with_line_break() {
+    expect Weekly.pantries.mistake_in(text) == Mistake { line: 1, message: ditto_message }
+  } else {
+    expect inputs.read_pantries(text)[0].fridge_space == 2
+  }
 }
 
 test "a name that shows nothing is blank" (spelling: Spelling) {
-  expect inputs.read_pantries("pantry,need,fridge_space\n{spelling.of(" ")},1,2\n") fails Mistake {
-    line: 2,
-    message: "pantry must be a name, not blank",
+  text = "pantry,need,fridge_space\n{spelling.of(" ")},1,2\n"
+  message = if spelling.gap is :wrapped {
+    ditto_message
+  } else {
+    "pantry must be a name, not blank"
   }
+
+  expect Weekly.pantries.mistake_in(text) == Mistake { line: 2, message }
 }
 
 table Unused | text: Str {
@@ -216,7 +239,7 @@ test "nothing is read from a file with ditto marks, wherever they are" (
     for (upper, lower) in [(1, 2), (1, 3), (2, 3), (0, 1), (0, 3)] {
       pair = [upper, lower].map(row => Spot { row: u8(row), column: u8(column) })
       mistake = file.mistake_in(with_dittos(file.plain, pair, padding, line_break))
-      expect mistake is some(found) and found.line == upper + 1 and found.message.contains("ditto")
+      expect mistake is some(found) and found.line == upper + 1 and found.message == ditto_message
       expect file.mistake_in(with_dittos(file.plain, pair + spots, padding, line_break)) is not none
     }
   }
@@ -245,7 +268,7 @@ test "a quoted cell is only refused if it spans lines, and begins as a ditto mar
   if is_ditto {
     expect file.mistake_in("{file.plain}\n,{quoted}") is some(found)
       and found.line == 5
-      and found.message.contains("ditto")
+      and found.message == ditto_message
   }
 
   // The program writes the ledger, and a name in it may begin with anything.
