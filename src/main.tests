@@ -162,3 +162,16 @@ test "ditto marks don't give one pantry another's refrigerator" with scenarios {
   pantries = "pantry,day,need,fridge_space\nOak,Monday,30,2\nElm,\",10,0\nAsh,\",50,9\n"
   expect_mistake(cases, pantries, "pantries, line 3: {ditto_message}")
 }
+
+const totals_advice = "looks like a totals row; delete the row or rename it"
+
+test "a totals row among the pantries isn't sent food" with scenarios {
+  cases = "item,cases,chilled\nRice,10,no\nMilk,4,yes\n"
+  pantries = "pantry,need,fridge_space\nOak,30,2\nElm,10,2\nTotal,40,4\n"
+  expect_mistake(cases, pantries, "pantries, line 4: \"Total\" {totals_advice}")
+}
+
+test "a totals row among the cases isn't handed out" with scenarios {
+  cases = "item,cases,chilled\nRice,10,no\nBeans,6,no\nGRAND TOTAL:,16,no\n"
+  expect_mistake(cases, pantries_csv, "cases, line 4: \"GRAND TOTAL:\" {totals_advice}")
+}
