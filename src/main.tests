@@ -175,3 +175,38 @@ test "a totals row among the cases isn't handed out" with scenarios {
   cases = "item,cases,chilled\nRice,10,no\nBeans,6,no\nGRAND TOTAL:,16,no\n"
   expect_mistake(cases, pantries_csv, "cases, line 4: \"GRAND TOTAL:\" {totals_advice}")
 }
+
+test "longer names, addresses and notes are planned as usual" with scenarios {
+  with_tool(() => {
+    write_file("cases", "item,cases,chilled,note\nTotal cereal,8,no,\"Dock 2,\nafter ten\n\"\n")
+    write_file(
+      "pantries",
+      "pantry,address,need,fridge_space\nTotal Care,\"12 Oak St\nRear door\",30,2\nElm,\"\"\"\",10,2\n",
+    )
+    stdout = """
+      Total Care: 6 cases
+           6  Total cereal
+
+      Elm: 2 cases
+           2  Total cereal
+
+                        Fridge  Chilled  Chilled    Dry   Dry    Owed  Owed
+      Pantry      Need   space    share     sent  share  sent  before   now
+      Total Care    30       2     0.00        0   6.00     6    0.00  0.00
+      Elm           10       2     0.00        0   2.00     2    0.00  0.00
+
+      8 cases donated: 8 sent, 0 unplaced.
+
+      """
+    expect run_command("cases pantries --first-week --out next")
+      == CommandResult { exit_code: 0, stdout }
+  })
+}
+
+test "a ledger keeps the balance of a row called Total" with scenarios {
+  with_tool(() => {
+    write_file("last", "pantry,owed\nOak,-0.5\nTotal,0.5\nElm,0\n")
+    expect run_command("cases pantries --ledger last --out next").exit_code == 0
+    expect read_file("next") is some(saved) and saved.contains("\nTotal,0.500000\n")
+  })
+}

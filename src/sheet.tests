@@ -274,3 +274,43 @@ test "a quoted cell is only refused if it spans lines, and begins as a ditto mar
   // The program writes the ledger, and a name in it may begin with anything.
   expect ledger_file.read("pantry,owed,note\nOak,0.5,{quoted}").owed("oak") == 500_000
 }
+
+table Label   | words: Str      | is_totals: Bool {
+  total       | "Total"         | true
+  totals      | "Totals"        | true
+  subtotal    | "Subtotal"      | true
+  grand_total | "Grand total"   | true
+  total_care  | "Total Care"    | false
+  ends_so     | "Oak total"     | false
+  totally     | "Totally"       | false
+  grand       | "Grand"         | false
+  inner_colon | "Total: cereal" | false
+}
+
+test "just the names of totals are refused, however they're typed, and the ledger keeps them all" (
+  file: Weekly,
+  spelling: Spelling,
+) {
+  // Each file's own numbers, blanks, and something that's a mistake in itself.
+  rests = [if file is :cases { "7,no" } else { "7,2" }, ",", "#REF!,"]
+  for label in Label.all {
+    for colon in ["", ":", " :"] {
+      name = spelling.of("{label.words}{colon}")
+      expect ledger_file.read("pantry,owed\n{name},0.5\n").accounts.values()[0].owed == 500_000
+
+      typed = unicode.trim(name.trim_chars("\""))
+      expected: Mistake? = if spelling.begins_with_line_break() {
+        Mistake { line: 5, message: ditto_message }
+      } else if label.is_totals {
+        message = "\"{typed}\" looks like a totals row; delete the row or rename it"
+        Mistake { line: 5, message }
+      } else {
+        none
+      }
+
+      for rest in rests[..if label.is_totals { rests.size } else { 1 }] {
+        expect file.mistake_in("{file.plain}\n,{name},,{rest},") == expected
+      }
+    }
+  }
+}
