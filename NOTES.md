@@ -17,8 +17,6 @@ another.
 - **Should a pantry that's owed several cases get them back at once?** No. It only ever gets its
   share rounded up, so it catches up by less than a case of each kind in a week. Rule 8 says how far
   behind it can be, and contrived weeks do come close to that.
-- **Should a row called "Total" be refused?** No. In the pantries it's taken for a pantry, and is
-  sent about half of the food, under that name. The alternative is to reserve such names.
 - **Are names that differ in punctuation the same, as St. Anne's and St. Anne’s?** No. If both are
   listed, each gets a share and a refrigerator's worth. The alternative is to ignore punctuation.
 - **Should a ledger with headings and no rows be accepted?** Yes, as a first week with no pantries
@@ -46,6 +44,8 @@ another.
   spaces between their words, and any invisible characters. A cell that shows nothing is blank.
 - A pantry that's listed twice, in the pantries or in the ledger, is refused. But ledger rows whose
   names differ only in their inner spaces or invisible characters are added together.
+- A totals row's name may have a space before its colon. If the row has too few or too many cells,
+  that's the mistake that's reported.
 - Rows for the same item and the same storage are added together.
 - Headings may be in any order, with a space for the underscore. Only those that are used have to be
   unique. Blank rows are skipped, even above the headings, and any other has a cell for each heading.

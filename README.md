@@ -30,6 +30,10 @@ All three are CSV in UTF-8, separated by commas, with headings. Other columns ar
 | Pantries | `pantry,need,fridge_space` | `need` is any measure, such as households. `fridge_space` is in cases |
 | Ledger | `pantry,owed` | `owed` is in cases, and is negative if the pantry has had more than its share |
 
+**Totals rows.** A pantry or an item whose whole name is Total, Totals, Subtotal or Grand total is
+refused, with or without a colon at the end. Longer names, such as Total Care, are fine. A ledger
+that has such a name keeps its balance.
+
 **Ditto marks.** To CSV, two ditto marks (") are the ends of one cell, which swallows the rows between
 them. So in the cases and the pantries, a quoted cell that spans lines is refused if its text begins,
 spaces aside, with a comma or a line break. That holds in any column, used or not. Other cells that
@@ -88,7 +92,7 @@ one's ledger unchanged. It doesn't cover a ledger whose balances were edited, or
 - The proofs stop at the text. Reading the files, deciding that two spellings are one name, laying
   out the report, and writing a ledger that reads back the same are tested. test/weeks.py checks the
   built program's lists, table and ledger against exact fractions, ties included.
-- That ditto marks are refused.
+- That totals rows and ditto marks are refused.
 - That valid files are accepted, and that the command then does put the new ledger's text in
   `--out`, and print the plan.
 - That in some ordinary runs of weeks, with pantries coming and going, a tiny pantry does better

@@ -1,4 +1,5 @@
 // Reads the week's two files: the donated cases and the pantries.
+import ./ledger { Name }
 import ./shares { Weight }
 import ./sheet { Millionths, Mistake, Row }
 import ./week { Lot, Pantry, Stock }
@@ -7,7 +8,7 @@ import ./week { Lot, Pantry, Stock }
 pub fn read_stock(text: Str) -> Stock {
   var chilled = Map<Text, Lot>(), dry = Map<Text, Lot>(), total = 0
   sheet.for_each_row(text, ["item", "cases", "chilled"], dittos: :refuse, row => {
-    item = sheet.name(row, "item")
+    item = read_name(row, "item")
     cases = sheet.count(row, "cases")
     total += cases
     if total > sheet.largest {
@@ -20,6 +21,17 @@ pub fn read_stock(text: Str) -> Stock {
   })
 
   Stock { chilled: chilled.values(), dry: dry.values() }
+}
+
+// Read this before the row's other cells, which a totals row may leave blank.
+fn read_name(row: Row, column: Str) -> Name {
+  name = sheet.name(row, column)
+  if name.key.trim_suffix(":").trim_end() is "total" | "totals" | "subtotal" | "grand total" {
+    message = "\"{name.text}\" looks like a totals row; delete the row or rename it"
+    fail Mistake { line: row.line, message }
+  }
+
+  name
 }
 
 // A blank is refused, since guessing "no" could send milk to a pantry with no refrigerator.
@@ -38,7 +50,7 @@ pub fn read_pantries(text: Str) -> List<Pantry> {
   sheet.for_each_row(text, ["pantry", "need", "fridge_space"], dittos: :refuse, row => {
     invariant every pantry in pantries { keys.has(pantry.name.key) }
 
-    name = sheet.name(row, "pantry")
+    name = read_name(row, "pantry")
     if not keys.add(name.key) {
       fail Mistake { line: row.line, message: "{name.text} is listed twice" }
     }

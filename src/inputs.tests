@@ -1,5 +1,3 @@
-import ./ledger { Name }
-
 fn stock_mistake(rows: Str) -> Text {
   _ = read_stock("item,cases,chilled\n{rows}") catch e { return "{e.line}: {e.message}" }
   "none"
