@@ -210,3 +210,35 @@ test "a ledger keeps the balance of a row called Total" with scenarios {
     expect read_file("next") is some(saved) and saved.contains("\nTotal,0.500000\n")
   })
 }
+
+test "a pantry isn't sent two shares for two styles of apostrophe" with scenarios {
+  cases = "item,cases,chilled\nRice,10,no\nMilk,4,yes\n"
+  pantries = "pantry,need,fridge_space\nSt. Anne's,30,2\nSt. Anne’s,30,2\n"
+  expect_mistake(cases, pantries, "pantries, line 3: St. Anne’s is listed twice")
+}
+
+test "a pantry gets all of its balance, whatever the style of its apostrophe" with scenarios {
+  with_tool(() => {
+    write_file("cases", "item,cases,chilled\nRice,5,no\n")
+    write_file("pantries", "pantry,need,fridge_space\nElm,30,2\nSt. Anne’s,10,2\n")
+    write_file("last", "pantry,owed\nSt. Anne's,0.15\nElm,-0.3\nSt. Anne’s,0.15\n")
+    stdout = """
+      Elm: 3 cases
+           3  Rice
+
+      St. Anne’s: 2 cases
+           2  Rice
+
+                        Fridge  Chilled  Chilled    Dry   Dry    Owed   Owed
+      Pantry      Need   space    share     sent  share  sent  before    now
+      Elm           30       2     0.00        0   3.75     3   -0.30   0.45
+      St. Anne’s    10       2     0.00        0   1.25     2    0.30  -0.45
+
+      5 cases donated: 5 sent, 0 unplaced.
+
+      """
+    expect run_command("cases pantries --ledger last --out next")
+      == CommandResult { exit_code: 0, stdout }
+    expect read_file("next") == "\u{feff}pantry,owed\n\"St. Anne’s\",\"-0.450000\"\nElm,0.450000\n"
+  })
+}
