@@ -58,3 +58,8 @@ test "a blank row is skipped, above the headings or with too few commas" {
   text = each(",,\nitem,cases,chilled\nRice,4,no\n", "item,cases,chilled\nRice,4,no\n \n")
   expect read_stock(text).dry == [Lot { item: "Rice", cases: 4 }]
 }
+
+test "an item's rows are added together across apostrophes, and shown as first typed" {
+  expect read_stock("item,cases,chilled\nCampbell’s,3,no\nCampbell's,4,no\nCampbell‘s,1,no\n").dry
+    == [Lot { item: "Campbell’s", cases: 8 }]
+}

@@ -2,13 +2,25 @@
 import ./inputs
 import ./ledger_file
 
-// These are all different names, though some only differ by a space or an accent.
-table Place   | words: Str {
-  oak_st      | "Oak St"
-  oakst       | "OakSt"
-  oak_st_east | "Oak St East"
-  cafe        | "Cafe St"
-  accented    | "Caf\u{e9} St"
+// These are all different names, though some only differ by a space, an accent or punctuation.
+table Place     | words: Str {
+  oak_st        | "Oak St"
+  oakst         | "OakSt"
+  oak_st_east   | "Oak St East"
+  cafe          | "Cafe St"
+  accented      | "Caf\u{e9} St"
+  annes         | "St. Anne's"
+  no_apostrophe | "St. Annes"
+  no_period     | "St Anne's"
+  backtick      | "St. Anne`s"
+  acute         | "St. Anne\u{b4}s"
+  quoted        | "'Tis 'n' Such"
+}
+
+table Apostrophe | text: Str {
+  straight       | "'"
+  opening        | "‘"
+  closing        | "’"
 }
 
 table Gap     | text: Str {
@@ -33,6 +45,7 @@ table Invisible  | text: Str {
 // One of the ways to type some words that a reader takes for the same thing.
 data Spelling {
   gap: Gap,
+  apostrophe: Apostrophe,
   invisible: Invisible,
   at: u8,
   is_padded: Bool,
@@ -48,7 +61,11 @@ fn Spelling.of(self, words: Str) -> Text {
   var typed = ""
   for i, character in plain.char_list() {
     if i == Int(@at) % plain.char_count() { typed.add(@invisible.text) }
-    if character == ' ' { typed.add(@gap.text) } else { typed.push_char(character) }
+    match character {
+      ' ' => typed.add(@gap.text)
+      '\'' => typed.add(@apostrophe.text)
+      else => typed.push_char(character)
+    }
   }
 
   "\"{typed}\""
@@ -90,6 +107,29 @@ test "two names are the same in every file just when they read the same" (
 
     stock = inputs.read_stock(cases)
     expect stock.dry.map(lot => lot.cases) == if is_same { [3][..] } else { [1, 2][..] }
+  }
+}
+
+// A straight apostrophe at the start of a name is also the mark that the ledger's writer adds.
+test "a ledger with any styles of apostrophe in it keeps the whole balance" (
+  rows: List<(Apostrophe, Apostrophe, i32)>,
+  listed: Apostrophe,
+) {
+  for (start, end) in [("O", "s"), ("", "s"), ("", ""), ("", "=x")] {
+    // An earlier version kept an account for each spelling, and saved them all.
+    var saved = Map<Text, Int>()
+    for (first, second, owed) in rows {
+      saved.get_or_insert("{start}{first.text}7{second.text}{end}", 0) += owed
+    }
+
+    var writer = csv.Writer.for_people(',', [:words])
+    writer.write_row(["pantry", "owed"])
+    for name, owed in saved { writer.write_row([name, Millionths.units(owed).text()]) }
+
+    ledger = ledger_file.read(writer.take_text())
+    key = Name("{start}{listed.text}7{listed.text}{end}").key
+    expect ledger.owed(key) == saved.values().sum() and ledger.accounts.size == min(rows.size, 1)
+    expect ledger_file.read(ledger_file.write(ledger)) == ledger
   }
 }
 
