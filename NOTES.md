@@ -17,8 +17,6 @@ another.
 - **Should a pantry that's owed several cases get them back at once?** No. It only ever gets its
   share rounded up, so it catches up by less than a case of each kind in a week. Rule 8 says how far
   behind it can be, and contrived weeks do come close to that.
-- **Are names that differ in punctuation the same, as St. Anne's and St. Anne’s?** No. If both are
-  listed, each gets a share and a refrigerator's worth. The alternative is to ignore punctuation.
 - **Should a ledger with headings and no rows be accepted?** Yes, as a first week with no pantries
   writes one. So if all of a ledger's rows are deleted, everyone starts at 0 with no note. The
   alternative is to note each pantry as new whenever `--ledger` is given.
@@ -38,12 +36,14 @@ another.
    the number of pantries that have ever taken part.
 9. A ditto mark in the cases or the pantries never silently drops a row, or gives one row another's
    numbers. README.md says what counts as one.
+10. No pantry gets two shares, or loses its balance, through the style of an apostrophe.
+11. Every ledger that an earlier version could open still opens, with no balance lost.
 
 ## Other rules
 - Names and headings match whatever their case, the spaces around them, the kind and number of
   spaces between their words, and any invisible characters. A cell that shows nothing is blank.
 - A pantry that's listed twice, in the pantries or in the ledger, is refused. But ledger rows whose
-  names differ only in their inner spaces or invisible characters are added together.
+  names differ only in their inner spaces, invisible characters or apostrophes are added together.
 - A totals row's name may have a space before its colon. If the row has too few or too many cells,
   that's the mistake that's reported.
 - Rows for the same item and the same storage are added together.
@@ -63,4 +63,4 @@ another.
 - To rename a pantry, rename it in the ledger too. To drop one, delete its row. A ledger whose
   balances then don't add up to 0 is used as it is, with a note in the report.
 - In the ledger, a name that a spreadsheet would run or convert is written after a ', which is
-  dropped when it's read.
+  dropped when it's read. Only a straight ' is that mark, so a ‘ or ’ there is part of the name.

@@ -30,6 +30,9 @@ All three are CSV in UTF-8, separated by commas, with headings. Other columns ar
 | Pantries | `pantry,need,fridge_space` | `need` is any measure, such as households. `fridge_space` is in cases |
 | Ledger | `pantry,owed` | `owed` is in cases, and is negative if the pantry has had more than its share |
 
+**Apostrophes.** In the names of pantries and items, ', ‘ and ’ are the same character. Names are shown
+as typed, and all other punctuation tells them apart.
+
 **Totals rows.** A pantry or an item whose whole name is Total, Totals, Subtotal or Grand total is
 refused, with or without a colon at the end. Longer names, such as Total Care, are fine. A ledger
 that has such a name keeps its balance.

@@ -6,12 +6,13 @@ pub type Name { pub readonly text: Text, pub readonly key: Text }
 
 pub fn Name.new(typed: Str) -> Name { Name { text: unicode.trim(typed), key: key_of(typed) } }
 
-// Ignores case, and whatever a reader wouldn't notice: invisible characters, and the kind and
-// number of the spaces. It's empty if the text shows nothing.
+// Ignores case, and whatever a reader wouldn't notice: invisible characters, the kind and number of
+// the spaces, and the style of an apostrophe. It's empty if the text shows nothing.
 pub fn key_of(typed: Str) -> Text {
   var visible = ""
   for character in typed.chars {
-    if not unicode.is_default_ignorable(character) { visible.push_char(character) }
+    if unicode.is_default_ignorable(character) { continue }
+    visible.push_char(if character is '‘' | '’' { '\'' } else { character })
   }
 
   unicode.name_key(unicode.words(visible).join(" "))

@@ -8,8 +8,8 @@ data Entry { pantry: Text, owed: Millionths }
 
 Entry is csv.Csv { is_saved = true }
 
-// Rows whose names differ only in their inner spaces or in invisible characters aren't refused but
-// added together, since a ledger that an earlier version wrote can have both.
+// Rows whose names differ only in their inner spaces, invisible characters or apostrophes aren't
+// refused but added together, since a ledger that an earlier version wrote can have both.
 pub fn read(text: Str) -> Ledger {
   var ledger = Ledger(), spellings = Set<Text>()
 
