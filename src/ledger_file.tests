@@ -59,3 +59,15 @@ test "a damaged ledger is refused" {
 test "a name that looks like a ditto mark still opens" {
   expect read("pantry,owed\n\",10,0\nAsh\",0.5\n") == ledger_of([(",10,0\nAsh", 500_000)])
 }
+
+// The same name for each n, in one of its 27 styles.
+fn styled_name(n: Size) -> Text {
+  marks = ["'", "‘", "’"]
+  "O{marks[n % 3]}Dea{marks[n / 3 % 3]}s Kids{marks[n / 9 % 3]}"
+}
+
+test "a ledger opens even if one pantry's rows add up to more than a balance can hold" {
+  rows = List.filled_by(10, n => "{styled_name(n)},1000000000000\n")
+  ledger = read("pantry,owed\n{rows.join("")}")
+  expect ledger.accounts.values().sum(account => i128(account.owed)) == 10_000_000_000_000_000_000
+}
