@@ -71,3 +71,20 @@ test "a ledger opens even if one pantry's rows add up to more than a balance can
   ledger = read("pantry,owed\n{rows.join("")}")
   expect ledger.accounts.values().sum(account => i128(account.owed)) == 10_000_000_000_000_000_000
 }
+
+type Sign = Int where -1 <= it <= 1
+
+test "no balance is lost, however large the rows that are added together" (trillions: [Sign; 27]) {
+  for run in 0..=27 {
+    // A run of rows with one sign takes the sum as far from 0 as it can go.
+    balances = List.filled_by(27, n => trillions[if n < run { 0 } else { n }] * sheet.largest)
+    rows = List.filled_by(27, n => "{styled_name(n)},{balances[n]}\n")
+    ledger = read("pantry,owed\n{rows.join("")}")
+    total = ledger.accounts.values().sum(account => i128(account.owed))
+    expect total == i128(balances.sum()) * 1_000_000
+
+    // They're one account unless the sum ever passes nine trillion.
+    sums = List.filled_by(27, n => balances[..n + 1].sum())
+    expect (ledger.accounts.size == 1) == sums.all(sum => sum.abs() <= 9 * sheet.largest)
+  }
+}
