@@ -44,6 +44,7 @@ another.
   spaces between their words, and any invisible characters. A cell that shows nothing is blank.
 - A pantry that's listed twice, in the pantries or in the ledger, is refused. But ledger rows whose
   names differ only in their inner spaces, invisible characters or apostrophes are added together.
+  A row that would take that sum past nine trillion is kept apart, like a pantry that isn't listed.
 - A totals row's name may have a space before its colon. If the row has too few or too many cells,
   that's the mistake that's reported.
 - Rows for the same item and the same storage are added together.

@@ -6,6 +6,9 @@ pub type Name { pub readonly text: Text, pub readonly key: Text }
 
 pub fn Name.new(typed: Str) -> Name { Name { text: unicode.trim(typed), key: key_of(typed) } }
 
+// Returns a name that matches no pantry's, since no other key begins with a space.
+pub fn Name.set_apart(self) -> Name { Name { text: @text, key: " {@text}" } }
+
 // Ignores case, and whatever a reader wouldn't notice: invisible characters, the kind and number of
 // the spaces, and the style of an apostrophe. It's empty if the text shows nothing.
 pub fn key_of(typed: Str) -> Text {

@@ -8,6 +8,9 @@ data Entry { pantry: Text, owed: Millionths }
 
 Entry is csv.Csv { is_saved = true }
 
+// The most cases that rows may add up to. A balance in millionths overflows soon after.
+const largest_sum = 9 * sheet.largest
+
 // Rows whose names differ only in their inner spaces, invisible characters or apostrophes aren't
 // refused but added together, since a ledger that an earlier version wrote can have both.
 pub fn read(text: Str) -> Ledger {
@@ -20,7 +23,8 @@ pub fn read(text: Str) -> Ledger {
       fail Mistake { line: row.line, message: "{name.text} is listed twice" }
     }
 
-    ledger.credit(name, owed)
+    fits = (i128(ledger.owed(name.key)) + owed).abs() <= Millionths(largest_sum).units
+    ledger.credit(if fits { name } else { name.set_apart() }, owed)
   })
 
   ledger
