@@ -242,3 +242,31 @@ test "a pantry gets all of its balance, whatever the style of its apostrophe" wi
     expect read_file("next") == "\u{feff}pantry,owed\n\"St. Anne’s\",\"-0.450000\"\nElm,0.450000\n"
   })
 }
+
+test "a ledger that has lost all of its rows is noticed" with scenarios {
+  with_tool(() => {
+    write_file("cases", "item,cases,chilled\nRice,8,no\n")
+    write_file("pantries", "pantry,need,fridge_space\nOak,30,2\nElm,10,2\n")
+    write_file("last", "pantry,owed\n")
+    stdout = """
+      Oak: 6 cases
+           6  Rice
+
+      Elm: 2 cases
+           2  Rice
+
+                    Fridge  Chilled  Chilled    Dry   Dry    Owed  Owed
+      Pantry  Need   space    share     sent  share  sent  before   now
+      Oak       30       2     0.00        0   6.00     6    0.00  0.00
+      Elm       10       2     0.00        0   2.00     2    0.00  0.00
+
+      8 cases donated: 8 sent, 0 unplaced.
+
+      Note: Oak is new to the ledger, and starts at 0.
+      Note: Elm is new to the ledger, and starts at 0.
+
+      """
+    expect run_command("cases pantries --ledger last --out next")
+      == CommandResult { exit_code: 0, stdout }
+  })
+}
