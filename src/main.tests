@@ -270,3 +270,17 @@ test "a ledger that has lost all of its rows is noticed" with scenarios {
       == CommandResult { exit_code: 0, stdout }
   })
 }
+
+test "a pantry is noted as new just when a ledger is given that lacks it" with scenarios {
+  has_ledger = each(true, false)
+  known = ["Oak", "Elm", "Ash"].filter(_ => each(true, false))
+  with_tool(() => {
+    write_file("last", "pantry,owed\n{known.map(name => "{name},0\n").join("")}")
+    start = if has_ledger { "--ledger last" } else { "--first-week" }
+    result = run_command("cases pantries {start} --out next")
+    new = ["Oak", "Elm"].filter(name => has_ledger and not known.has(name))
+    expect result.exit_code == 0
+    expect result.stdout.lines().filter(line => line.starts_with("Note:")).map(line => "{line}")
+      == new.map(name => "Note: {name} is new to the ledger, and starts at 0.")
+  })
+}
