@@ -17,9 +17,6 @@ another.
 - **Should a pantry that's owed several cases get them back at once?** No. It only ever gets its
   share rounded up, so it catches up by less than a case of each kind in a week. Rule 8 says how far
   behind it can be, and contrived weeks do come close to that.
-- **Should a ledger with headings and no rows be accepted?** Yes, as a first week with no pantries
-  writes one. So if all of a ledger's rows are deleted, everyone starts at 0 with no note. The
-  alternative is to note each pantry as new whenever `--ledger` is given.
 
 ## Rules that must always hold
 1. No pantry is sent more chilled cases than it can keep cold.
@@ -59,8 +56,8 @@ another.
   though the report rounds to hundredths.
 - Unplaced cases are taken from all the items in proportion, and aren't carried to next week.
 - A run needs `--ledger` or `--first-week`, so that forgetting the ledger doesn't erase the balances.
-- A new pantry starts at 0. The report notes that, unless the ledger is empty, and also notes each
-  pantry that has a balance but isn't listed, since a misspelled name looks like both.
+- A new pantry starts at 0. With `--ledger`, even one that has no rows, the report notes that. It
+  also notes each pantry that has a balance but isn't listed, since a misspelled name looks like both.
 - To rename a pantry, rename it in the ledger too. To drop one, delete its row. A ledger whose
   balances then don't add up to 0 is used as it is, with a note in the report.
 - In the ledger, a name that a spreadsheet would run or convert is written after a ', which is

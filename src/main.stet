@@ -120,8 +120,9 @@ fn run(options: Options) {
     last ledger_file.write returned text and contents == text
   }
 
-  claim before report.write(stock, pantries, ledger, reported) {
-    last week.plan(stock, pantries, ledger) returned plan and identical(reported, plan)
+  claim before report.write(stock, pantries, ledger, reported, is_first_week) {
+    (last week.plan(stock, pantries, ledger) returned plan and identical(reported, plan))
+      and is_first_week == (options.ledger is none)
   }
 
   claim before io.write_stdout(printed) {
@@ -137,7 +138,7 @@ fn run(options: Options) {
   if options.ledger is some(file) { check_is_not_output(file, options.out) }
 
   plan = week.plan(stock, pantries, ledger)
-  text = report.write(stock, pantries, ledger, plan)
+  text = report.write(stock, pantries, ledger, plan, options.first_week)
   save_ledger(options.out, ledger_file.write(plan.next_ledger), options.replace)
   io.write_stdout(text) catch e {
     message = "the ledger was saved, but the plan wasn't all printed ({e.unquoted()}); run it again"

@@ -6,7 +6,13 @@ import ./ledger { Ledger }
 import ./sheet { Millionths }
 import ./week { Lot, Pantry, Plan, Stock }
 
-pub fn write(stock: Stock, pantries: [Pantry], ledger: Ledger, plan: Plan) -> Text {
+pub fn write(
+  stock: Stock,
+  pantries: [Pantry],
+  ledger: Ledger,
+  plan: Plan,
+  is_first_week: Bool,
+) -> Text {
   var sections = List<Text>()
   for j, pantry in pantries {
     sections.push(packing_list(pantry.name.text, stock, plan, placement => placement.sent[j]))
@@ -31,7 +37,7 @@ pub fn write(stock: Stock, pantries: [Pantry], ledger: Ledger, plan: Plan) -> Te
   )
 
   notes = ledger_notes(pantries, ledger)
-  if not notes.is_empty() {
+  if not is_first_week and not notes.is_empty() {
     sections.push(notes.map(note => "Note: {printf.replace_control_chars(note)}\n").join(""))
   }
 
@@ -41,7 +47,6 @@ pub fn write(stock: Stock, pantries: [Pantry], ledger: Ledger, plan: Plan) -> Te
 // Points out what a misspelled name or a slip in editing the ledger would look like.
 fn ledger_notes(pantries: [Pantry], ledger: Ledger) -> List<Text> {
   var notes = List<Text>()
-  if ledger.accounts.is_empty() { return notes }
   for pantry in pantries {
     if not ledger.accounts.has(pantry.name.key) {
       notes.push("{pantry.name.text} is new to the ledger, and starts at 0.")

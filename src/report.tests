@@ -5,7 +5,7 @@ fn report_of(case_rows: Str, pantry_rows: Str, ledger_rows: Str = "") -> Text {
   stock = inputs.read_stock("item,cases,chilled\n{case_rows}")
   pantries = inputs.read_pantries("pantry,need,fridge_space\n{pantry_rows}")
   ledger = ledger_file.read("pantry,owed\n{ledger_rows}")
-  write(stock, pantries, ledger, week.plan(stock, pantries, ledger))
+  write(stock, pantries, ledger, week.plan(stock, pantries, ledger), is_first_week: false)
 }
 
 test "a week with more milk than refrigerator space" {
