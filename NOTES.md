@@ -1,22 +1,10 @@
 # Notes
 
 ## Open questions
-SPEC.md leaves these open. Each has the answer that the program follows until the owner gives
-another.
-
-- **Should a pantry with a need of 0 take chilled cases that nobody else has room for?** No. A need
-  of 0 is read as "closed this week", so those cases are reported as unplaced.
-- **Does food missed for lack of refrigerator space earn credit?** No, neither in dry cases nor in
-  later weeks. A pantry with no refrigerator would build up credit without end and win every
-  leftover case, and the tiny pantries would never get their turn.
-- **Is a case of one food as good as a case of another?** Yes. A pantry has one balance, counted in
-  cases. Each week it gets a proportional mix of the items, but nothing remembers which items. So
-  a scarce item can go to the same pantry every time: with 1 case of formula and 9 of rice a week,
-  the first of two equal pantries gets all 52 cases of formula in a year. The alternative is a
-  balance for each item.
-- **Should a pantry that's owed several cases get them back at once?** No. It only ever gets its
-  share rounded up, so it catches up by less than a case of each kind in a week. Rule 8 says how far
-  behind it can be, and contrived weeks do come close to that.
+- **Should the rule for ditto marks be wider?** A mark with more after it in its cell, as in
+  `" same`, can't be told from the start of an address, so it can still swallow rows, against rule 9.
+  The program follows the owner's simple rule. The alternative is to also refuse a cell whose later
+  lines have as many commas as a row, which would refuse some real addresses.
 
 ## Rules that must always hold
 1. No pantry is sent more chilled cases than it can keep cold.
@@ -37,6 +25,12 @@ another.
 11. Every ledger that an earlier version could open still opens, with no balance lost.
 
 ## Other rules
+- A need of 0 means closed. Such a pantry gets nothing, even if chilled cases are then unplaced.
+- Food that's missed for lack of refrigerator space earns no credit, in dry cases or in later weeks.
+- A pantry catches up only by having its share rounded up, so by less than a case of each kind in a
+  week, however much it's owed.
+- A pantry has one balance, counted in cases, and nothing remembers which items it got. So a scarce
+  item can go to the same pantry every week. The owner wants those to take turns, in a later ticket.
 - Names and headings match whatever their case, the spaces around them, the kind and number of
   spaces between their words, and any invisible characters. A cell that shows nothing is blank.
 - A pantry that's listed twice, in the pantries or in the ledger, is refused. But ledger rows whose
@@ -50,12 +44,15 @@ another.
 - `chilled` also takes y, n, true and false. A blank cell in any of the named columns is refused.
 - A need or a balance has at most 6 decimal places. Every number, the total of the cases and the
   total of the needs may be up to a trillion, which keeps the arithmetic exact. A balance that was
-  edited to almost a trillion can grow past it, and is then saved, but refused the next week.
+  edited to almost a trillion can grow past it, by rounding or as rows are added together. It's then
+  saved, but refused the next week.
 - Shares and balances are kept to a millionth of a case, so thirds can leave a balance of 0.000001,
   and a share of less than a millionth may count as nothing. A millionth is enough to break a tie,
   though the report rounds to hundredths.
 - Unplaced cases are taken from all the items in proportion, and aren't carried to next week.
 - A run needs `--ledger` or `--first-week`, so that forgetting the ledger doesn't erase the balances.
+- If the printed plan is redirected onto the `--out` file, with `--replace`, the ledger is saved, the
+  plan is lost and the exit code is 0. Running the command again prints the plan.
 - A new pantry starts at 0. With `--ledger`, even one that has no rows, the report notes that. It
   also notes each pantry that has a balance but isn't listed, since a misspelled name looks like both.
 - To rename a pantry, rename it in the ledger too. To drop one, delete its row. A ledger whose

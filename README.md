@@ -95,7 +95,8 @@ one's ledger unchanged. It doesn't cover a ledger whose balances were edited, or
 - The proofs stop at the text. Reading the files, deciding that two spellings are one name, laying
   out the report, and writing a ledger that reads back the same are tested. test/weeks.py checks the
   built program's lists, table and ledger against exact fractions, ties included.
-- That totals rows and ditto marks are refused.
+- That totals rows and ditto marks are refused, that the style of an apostrophe makes no difference,
+  that older ledgers still open, and that the report notes who's new to the ledger.
 - That valid files are accepted, and that the command then does put the new ledger's text in
   `--out`, and print the plan.
 - That in some ordinary runs of weeks, with pantries coming and going, a tiny pantry does better
