@@ -1,10 +1,7 @@
 # Notes
 
 ## Open questions
-- **Should the rule for ditto marks be wider?** A mark with more after it in its cell, as in
-  `" same`, can't be told from the start of an address, so it can still swallow rows, against rule 9.
-  The program follows the owner's simple rule. The alternative is to also refuse a cell whose later
-  lines have as many commas as a row, which would refuse some real addresses.
+None.
 
 ## Rules that must always hold
 1. No pantry is sent more chilled cases than it can keep cold.
@@ -12,30 +9,48 @@
 3. No case is unplaced while a pantry that needs food could take it.
 4. A pantry gets its share by need, rounded up or down to a whole case, of the chilled cases and of
    the dry ones. What a full refrigerator can't take is shared among the others, also by need.
-5. A leftover case goes to the pantry that is owed most, of those whose share has a fraction, so a
-   tiny pantry still gets its turn. A tie goes to the one that's listed first that week.
+5. A leftover case goes to the pantry that is owed most overall, of those whose share has a fraction,
+   so a tiny pantry still gets its turn. A tie goes to the one that's listed first that week.
 6. The ledger records what each pantry gained or lost by rounding, and nothing else. No balance is
    forgotten, even in a week that its pantry misses.
 7. A run never damages the files that it reads, and running it twice doesn't count a week twice.
-8. Unless the ledger has been edited, no balance is more than (n - 1) / 2 cases from 0, where n is
-   the number of pantries that have ever taken part.
-9. A ditto mark in the cases or the pantries never silently drops a row, or gives one row another's
-   numbers. README.md says what counts as one.
+8. Unless the ledger has been edited, no overall balance is more than (n - 1) / 2 cases from 0,
+   where n is the number of pantries that have ever taken part.
+9. In the cases and the pantries, a quoted cell that spans lines is refused if its text begins,
+   spaces aside, with a comma or a line break. That catches a ditto mark that's alone in its cell,
+   but not one with more after it, as in `" same`.
 10. No pantry gets two shares, or loses its balance, through the style of an apostrophe.
-11. Every ledger that an earlier version could open still opens, with no balance lost.
+11. Every ledger that an earlier version could open still opens, with no balance lost, unless it has
+    a column headed like an item's that's repeated or holds a bad number.
+12. Taking turns at items never changes how many chilled or dry cases a pantry gets, or its overall
+    balance.
+13. Each pantry gets its part of each item, rounded up or down, and no other such plan puts the
+    leftovers where they're more owed. The unplaced cases have parts too, and count as owed 0. Of
+    plans that tie, the first-listed pantry gets the most of the first-listed item, then of the next
+    item, and so on down the pantries.
+14. An item balance changes only by the part, to the nearest millionth, less what's sent. None is
+    forgotten, however long the pantry or the item is away.
 
 ## Other rules
 - A need of 0 means closed. Such a pantry gets nothing, even if chilled cases are then unplaced.
 - Food that's missed for lack of refrigerator space earns no credit, in dry cases or in later weeks.
 - A pantry catches up only by having its share rounded up, so by less than a case of each kind in a
   week, however much it's owed.
-- A pantry has one balance, counted in cases, and nothing remembers which items it got. So a scarce
-  item can go to the same pantry every week. The owner wants those to take turns, in a later ticket.
+- The ledger has a column for each item in which anyone's balance isn't 0. Columns keep their order,
+  and new ones follow in packing-list order. A blank cell or a missing column means 0.
+- A ledger heading is an item's if it's `chilled` or `dry`, a colon and a name, with or without
+  spaces around the colon. The name matches as in the cases, so there an underscore isn't a space.
+  It's saved as the cases last spelled it. Any other column, even a bare `dry:`, is ignored.
+- An item's balances needn't add up to 0, since the unplaced cases have none and each part is rounded
+  to a millionth. The report's notes concern `owed` alone.
+- `--by-item` ends the report, after any notes, with a section for each item that has cases. It shows
+  each part as the ledger counts it, to a millionth, and then rounded to hundredths.
 - Names and headings match whatever their case, the spaces around them, the kind and number of
   spaces between their words, and any invisible characters. A cell that shows nothing is blank.
 - A pantry that's listed twice, in the pantries or in the ledger, is refused. But ledger rows whose
   names differ only in their inner spaces, invisible characters or apostrophes are added together.
-  A row that would take that sum past nine trillion is kept apart, like a pantry that isn't listed.
+  So are their item balances. A row that would take `owed` past nine trillion is kept apart, like a
+  pantry that isn't listed. If it would only do that to an item's balance, just that is kept apart.
 - A totals row's name may have a space before its colon. If the row has too few or too many cells,
   that's the mistake that's reported.
 - Rows for the same item and the same storage are added together.
@@ -49,7 +64,7 @@
 - Shares and balances are kept to a millionth of a case, so thirds can leave a balance of 0.000001,
   and a share of less than a millionth may count as nothing. A millionth is enough to break a tie,
   though the report rounds to hundredths.
-- Unplaced cases are taken from all the items in proportion, and aren't carried to next week.
+- Unplaced cases aren't carried to next week.
 - A run needs `--ledger` or `--first-week`, so that forgetting the ledger doesn't erase the balances.
 - If the printed plan is redirected onto the `--out` file, with `--replace`, the ledger is saved, the
   plan is lost and the exit code is 0. Running the command again prints the plan.
