@@ -24,9 +24,24 @@ pub fn key_of(typed: Str) -> Text {
 // `owed` is in millionths of a case. It's negative if the pantry has had more than its share.
 pub data Account { pantry: Text, owed: Int }
 
-pub type Ledger { pub readonly accounts: Map<Text, Account> }
+pub type Storage = chilled | dry
 
-pub fn Ledger.new() -> Ledger { Ledger { accounts: Map() } }
+// Chilled milk and dry milk are different items. `key` is that of the item's name.
+pub data Item { storage: Storage, key: Text }
+
+// What pantries are owed of one item, by their keys, in millionths of a case.
+pub data Column { name: Text, owed: Map<Text, Int> }
+
+pub type Ledger {
+  pub readonly accounts: Map<Text, Account>,
+  pub readonly columns: Map<Item, Column>,
+}
+  // Whoever has a balance of an item has a row to save it in.
+  claim every _, column in @columns {
+    every key, _ in column.owed { @accounts.has(key) }
+  }
+
+pub fn Ledger.new() -> Ledger { Ledger { accounts: Map(), columns: Map() } }
 
 // A pantry that isn't in the ledger is owed nothing.
 pub fn Ledger.owed(self, key: Str) -> Int { @accounts.get(key)?.owed else 0 }
@@ -37,7 +52,41 @@ pub fn Ledger.credit(edit self, name: Name, millionths: Int) {
     @owed(key) == (old self).owed(key) + if key == name.key { millionths } else { 0 }
   }
 
+  claim identical(@columns, old @columns)
+
   @accounts[name.key] = Account { pantry: name.text, owed: @owed(name.key) + millionths }
+}
+
+pub fn Ledger.owed_of(self, item: Item, key: Str) -> Int {
+  column = @columns.get(item) else return 0
+  column.owed.get(key) else 0
+}
+
+// Gives an item the next column if it has none, and this spelling of its name.
+pub fn Ledger.open_column(edit self, storage: Storage, name: Name) -> Item {
+  claim result == Item { storage, key: name.key } and @columns.has(result)
+  claim identical(@accounts, old @accounts)
+  claim every item: Item, key: Text { @owed_of(item, key) == (old self).owed_of(item, key) }
+
+  item = Item { storage, key: name.key }
+  edit column = @columns.get_or_insert(item, Column { name: "", owed: Map() })
+  column.name = name.text
+  item
+}
+
+// Adds to what a pantry is owed of an item, and opens its account if it has none.
+pub fn Ledger.credit_item(edit self, item: Item, name: Name, millionths: Int) {
+  require @columns.has(item)
+  claim every key: Text { @owed(key) == (old self).owed(key) }
+  claim every other: Item, key: Text {
+    @owed_of(other, key)
+      == (old self).owed_of(other, key)
+        + if other == item and key == name.key { millionths } else { 0 }
+  }
+
+  if millionths == 0 { return }
+  if not @accounts.has(name.key) { @credit(name, 0) }
+  @columns[item].owed.get_or_insert(name.key, 0) += millionths
 }
 
 test "a pantry keeps its account however its name is typed" {

@@ -1,9 +1,10 @@
 // The ledger as a CSV file, which a person can read and correct.
 import csv
 import unicode
-import ./ledger { Ledger, Name }
-import ./sheet { Millionths, Mistake, Row }
+import ./ledger { Item, Ledger, Name, Storage, key_of }
+import ./sheet { Headings, Millionths, Mistake, Row }
 
+// The columns that every ledger has. After them, there may be one for each item.
 data Entry { pantry: Text, owed: Millionths }
 
 Entry is csv.Csv { is_saved = true }
@@ -17,39 +18,93 @@ pub fn read(text: Str) -> Ledger {
   var ledger = Ledger(), spellings = Set<Text>()
 
   // The program writes this file, and an earlier version could save a name that looks like a ditto.
+  positions = open_columns(edit ledger, sheet.read_headings(text, dittos: :allow))
   sheet.for_each_row(text, ["pantry", "owed"], dittos: :allow, row => {
     (name, owed) = read_entry(row)
     if not spellings.add(unicode.name_key(name.text)) {
       fail Mistake { line: row.line, message: "{name.text} is listed twice" }
     }
 
-    fits = (i128(ledger.owed(name.key)) + owed).abs() <= Millionths(largest_sum).units
-    ledger.credit(if fits { name } else { name.set_apart() }, owed)
+    holder = if can_add(ledger.owed(name.key), owed) { name } else { name.set_apart() }
+    ledger.credit(holder, owed)
+    for item, at in positions {
+      balance = read_item_balance(row.typed[at]) else {
+        column = heading(item, ledger.columns[item].name)
+        fail sheet.bad_value(row, column, unicode.trim(row.typed[at]), expected_balance)
+      }
+
+      // An item's balance is set apart alone, so that it has no say in the pantry's overall one.
+      fits = can_add(ledger.owed_of(item, holder.key), balance)
+      ledger.credit_item(item, if fits { holder } else { name.set_apart() }, balance)
+    }
   })
 
   ledger
 }
 
+fn can_add(sum: Int, balance: Int) -> Bool {
+  (i128(sum) + balance).abs() <= Millionths(largest_sum).units
+}
+
+fn heading(item: Item, name: Str) -> Text { "{item.storage.name}: {name}" }
+
+// Opens a column for each heading such as "dry: Rice", and returns where each one is in a row.
+fn open_columns(edit ledger: Ledger, headings: Headings) -> Map<Item, Int> {
+  var positions = Map<Item, Int>()
+  for at, typed in headings.typed {
+    unescaped = csv.unescape_formula(typed)
+    (before, some(after)) = unescaped.cut(':') else continue
+    storage = Storage.from_name(key_of(before)) else continue
+    if sheet.is_blank(after) { continue }
+
+    name = Name(after)
+    item = ledger.open_column(storage, name)
+    if positions.has(item) { fail headings.repeated(heading(item, name.text)) }
+    positions[item] = at
+  }
+
+  positions
+}
+
+const expected_balance = "a number of cases within a trillion of 0, with at most 6 decimal places"
+
+fn is_in_range(balance: Millionths) -> Bool {
+  -Millionths(sheet.largest) <= balance <= Millionths(sheet.largest)
+}
+
 fn read_entry(row: Row) -> (Name, Int) {
   _ = sheet.name(row, "pantry")
-  expected = "a number of cases within a trillion of 0, with at most 6 decimal places"
   options = csv.RecordOptions { unescape_formulas: true }
-  entry = row.decode<Entry>(options) catch _ { fail sheet.bad_cell(row, "owed", expected) }
-  limit = Millionths(sheet.largest)
-  if not (-limit <= entry.owed <= limit) { fail sheet.bad_cell(row, "owed", expected) }
+  entry = row.decode<Entry>(options) catch _ { fail sheet.bad_cell(row, "owed", expected_balance) }
+  if not is_in_range(entry.owed) { fail sheet.bad_cell(row, "owed", expected_balance) }
   (Name(entry.pantry), entry.owed.units)
 }
 
+fn read_item_balance(typed: Str) -> Int? {
+  balance = Millionths.read(csv.unescape_formula(unicode.trim(typed)).trim()) else {
+    return if sheet.is_blank(typed) { 0 } else { none }
+  }
+
+  if is_in_range(balance) { balance.units } else { none }
+}
+
 pub fn write(ledger: Ledger) -> Text {
+  items =
+    ledger.columns.keys().filter(item => ledger.columns[item].owed.any((_, owed) => owed != 0))
+  headings = csv.column_names<Entry>() + items.map(item => heading(item, ledger.columns[item].name))
+  no_nulls = List.filled(headings.size, false)
   var writer = csv.Writer.for_people(',', line_ending: :lf)
-  writer.write_header<Entry>()
-  for _, account in ledger.accounts {
-    writer.write_record(Entry {
-      pantry: account.pantry,
-      owed: Millionths.units(account.owed),
-    }) catch _ {
-      panic("an entry fits its own header")
+  writer.write_row(headings)
+  for key, account in ledger.accounts {
+    var cells: List<Text> = [account.pantry], formats: List<csv.ColumnFormat> = [:words]
+    for balance in [account.owed] + items.map(item => ledger.owed_of(item, key)) {
+      number = Millionths.units(balance).text()
+      formats.push(csv.ColumnFormat.of_exact_number(number))
+      cells.push(number)
     }
+
+    // Only this call takes a format for each cell, which a number that a sheet would round needs.
+    writer.write_row_with_nulls(cells, no_nulls, formats)
   }
 
   // Excel needs the byte-order mark to read anything but ASCII as UTF-8.

@@ -88,3 +88,112 @@ test "no balance is lost, however large the rows that are added together" (trill
     expect (ledger.accounts.size == 1) == sums.all(sum => sum.abs() <= 9 * sheet.largest)
   }
 }
+
+fn dry(name: Str) -> Item { Item { storage: :dry, key: key_of(name) } }
+
+test "item columns keep their order, and one that's all zeros is dropped" {
+  ledger = read("""
+    DRY:Tea,pantry,dry: Oats,owed,phone,Chilled : Milk,dry: Milk
+    .5,Oak,0,0,555,,1E-06
+    ,Elm, ,0,,-2,
+    """)
+  expect write(ledger) == """
+    pantry,owed,dry: Tea,chilled: Milk,dry: Milk
+    Oak,0.000000,0.500000,0.000000,0.000001
+    "Elm","0.000000","0.000000","-2.000000","0.000000"
+
+    """
+}
+
+test "a heading that isn't a storage, a colon and a name is ignored, as it always was" {
+  other = each("dry", "dry:", "dry: \u{200b}", "frozen: Peas", "dry goods: Rice", ": Rice", "")
+  expect read("pantry,owed,{other},{other}\nOak,0.5,lots,\n") == ledger_of([("Oak", 500_000)])
+}
+
+test "items are told apart just as they are in the cases" {
+  ledger = read("pantry,owed,dry: a b,dry: a_b,chilled: a b,dry: dry: a b\nOak,0,1,2,3,4\n")
+  expect ledger.columns.size == 4 and ledger.owed_of(dry("A_B"), "oak") == 2_000_000
+
+  // That holds even in a ledger with no rows.
+  again = each("dry: Ben's rice", " DRY:BEN’S\u{a0} RICE\u{200b}")
+  expect read("\npantry,owed,dry: Ben's rice,{again}\n") fails Mistake { line: 2, .. }
+}
+
+test "an item's balance is read or refused just as the overall one is" {
+  typed = each(
+    ".25",
+    " -1 ",
+    "+2.",
+    "1E-06",
+    "0.5000000",
+    "\u{a0}3",
+    "1000000000000",
+    "'-999999999999.999999",
+    "'7",
+    "' 7",
+    "'007",
+    "lots",
+    "0.1234567",
+    "-2e12",
+    "1e30",
+    "\"1,000\"",
+    "1_000",
+    "5%",
+    "-",
+    "'",
+  )
+  overall: Int? = read("pantry,owed\nOak,{typed}\n").owed("oak") catch _ { none }
+  text = "pantry,owed,dry: Rice\nOak,0,{typed}\n"
+  if overall is some(owed) {
+    expect read(text).owed_of(dry("Rice"), "oak") == owed
+  } else {
+    expect read(text) fails Mistake { line: 2, .. }
+  }
+}
+
+fn expect_item_reads_back(typed: Str, owed: Int) {
+  var ledger = ledger_of([("Oak", 1)])
+  item = ledger.open_column(:chilled, Name(typed))
+  ledger.credit_item(item, Name("Elm"), owed)
+  expect read(write(ledger)) == ledger
+}
+
+test "awkward items and the largest balances read back" {
+  name = each(
+    "Café",
+    "007",
+    "'007",
+    "a: b",
+    ":",
+    "a\nb",
+    "\"q\"",
+    "=x",
+    "a,=b",
+    "a,'=b",
+    "a; -b",
+    "Total",
+  )
+  expect_item_reads_back(name, each(1, -999_999_999_999_999_999, 1_000_000_000_000_000_000))
+}
+
+test "any item reads back" (name: Text, owed: i32) {
+  if not sheet.is_blank(name) and owed != 0 { expect_item_reads_back(name, owed) }
+}
+
+test "a number that a spreadsheet would round is written as text" {
+  ledger = read("pantry,owed,dry: Rice\n007,1234567890.123456,1234567890.123456\n")
+  expect write(ledger).ends_with("\n\"'007\",\"'1234567890.123456\",\"'1234567890.123456\"\n")
+}
+
+test "rows that are added together have their item balances added too" {
+  ledger = read("pantry,owed,dry: Rice,dry: Tea\nAnne's,1,0.25,\nAnne’s,2,0.5,-1\n")
+  expect write(ledger) == write(read("pantry,owed,dry: Rice,dry: Tea\nAnne’s,3,0.75,-1\n"))
+}
+
+test "item balances that are too large to add aren't lost, and leave the overall one alone" {
+  rows = List.filled_by(12, n => "{styled_name(n)},1,{sheet.largest}\n")
+  ledger = read("pantry,owed,dry: Rice\n{rows.join("")}")
+  expect ledger.owed(key_of(styled_name(0))) == 12_000_000
+  expect ledger.accounts.keys().sum(key => i128(ledger.owed_of(dry("Rice"), key)))
+    == 12_000_000_000_000_000_000
+}

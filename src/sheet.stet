@@ -11,8 +11,9 @@ pub const largest = 1_000_000_000_000
 
 pub type Millionths = Decimal(6)
 
-// The cells of the columns that were asked for, by their headings.
-pub type Row { pub readonly line: Int, cells: Map<Text, Text> }
+// `cells` has those of the columns that were asked for, by their headings, and `typed` has them
+// all.
+pub type Row { pub readonly line: Int, cells: Map<Text, Text>, pub readonly typed: [Text] }
 
 // Reads the row as a record, as a type that's saved must be for Stet to check its layout. The
 // library only decodes under headings that are all different, so it's given just these cells.
@@ -32,8 +33,7 @@ pub type Dittos = refuse | allow
 // case, with spaces for underscores, and columns that aren't asked for are ignored.
 pub fn for_each_row(text: Str, columns: [Str], dittos: Dittos, handle: fn(Row) fails Mistake) {
   var reader = csv.reader(text, ',')
-  has_headings = next_filled_row(edit reader, dittos)
-  headings = if has_headings { Headings(reader.row, reader.line) } else { Headings([], 1) }
+  headings = next_headings(edit reader, dittos)
   positions = headings.positions_of(columns)
   while next_filled_row(edit reader, dittos) {
     // An unquoted comma, as in 1,200, would move the later cells under the wrong headings.
@@ -43,8 +43,19 @@ pub fn for_each_row(text: Str, columns: [Str], dittos: Dittos, handle: fn(Row) f
 
     var cells = Map<Text, Text>()
     for column, at in positions { cells[column] = unicode.trim(reader.row[at]) }
-    handle(Row { line: reader.line, cells })
+    handle(Row { line: reader.line, cells, typed: reader.row })
   }
+}
+
+// Reads just the headings, for a file whose columns aren't all known in advance.
+pub fn read_headings(text: Str, dittos: Dittos) -> Headings {
+  var reader = csv.reader(text, ',')
+  next_headings(edit reader, dittos)
+}
+
+fn next_headings(edit reader: csv.Reader, dittos: Dittos) -> Headings {
+  has_headings = next_filled_row(edit reader, dittos)
+  if has_headings { Headings(reader.row, reader.line) } else { Headings([], 1) }
 }
 
 // Moves to the next row that isn't blank, and returns false if there's none.
@@ -74,10 +85,10 @@ fn looks_like_ditto(text: Str) -> Bool {
   text.bytes.find_in(line_breaks) is not none and is_blank(text.split_in(cell_ends)[0])
 }
 
-type Headings { keys: List<Text>, line: Int }
+pub type Headings { pub readonly typed: List<Text>, keys: List<Text>, line: Int }
 
 fn Headings.new(cells: [Text], line: Int) -> Headings {
-  Headings { keys: cells.map(heading => key_of(heading).replace(" ", "_")), line }
+  Headings { typed: cells, keys: cells.map(heading => key_of(heading).replace(" ", "_")), line }
 }
 
 fn Headings.positions_of(self, columns: [Str]) -> Map<Text, Int> {
@@ -88,22 +99,27 @@ fn Headings.positions_of(self, columns: [Str]) -> Map<Text, Int> {
       fail Mistake { line: @line, message }
     }
 
-    if @keys.count(key => key == column) > 1 {
-      fail Mistake { line: @line, message: "there's more than one column called {column}" }
-    }
+    if @keys.count(key => key == column) > 1 { fail @repeated(column) }
   }
 
   positions
 }
 
-fn is_blank(text: Str) -> Bool { key_of(text).is_empty() }
+pub fn Headings.repeated(self, column: Str) -> Mistake {
+  Mistake { line: @line, message: "there's more than one column called {column}" }
+}
+
+pub fn is_blank(text: Str) -> Bool { key_of(text).is_empty() }
 
 pub fn cell(row: Row, column: Str) -> Text {
   row.cells.get(column) else panic("the column is one that for_each_row was asked for")
 }
 
 pub fn bad_cell(row: Row, column: Str, expected: Str) -> Mistake {
-  found = cell(row, column)
+  bad_value(row, column, cell(row, column), expected)
+}
+
+pub fn bad_value(row: Row, column: Str, found: Str, expected: Str) -> Mistake {
   shown = if is_blank(found) { "blank" } else { "\"{found}\"" }
   Mistake { line: row.line, message: "{column} must be {expected}, not {shown}" }
 }
