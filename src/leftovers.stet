@@ -17,7 +17,8 @@ pub data Choice { is_taken: List<Bool>, prices: List<i128> }
 const step = 8
 
 // Takes `quotas[node]` of the options at each node, which has to be possible, so that they're worth
-// the most in all.
+// the most in all. Of choices that tie, it takes the first option if it can, then the next, and so
+// on. That's quickest if each taker's options are listed together.
 pub fn choose(options: [Option], quotas: [Int]) -> Choice {
   var market = Market(options, quotas)
   var tolerance = i128(options.map(option => option.worth.abs()).max() else 0) * market.scale
@@ -30,6 +31,7 @@ pub fn choose(options: [Option], quotas: [Int]) -> Choice {
   }
 
   market.round_prices()
+  market.break_ties()
   Choice { is_taken: market.is_taken, prices: market.prices }
 }
 
@@ -137,4 +139,79 @@ fn Market.round_prices(edit self) {
   unused = is_used.find(false) else panic("there are more remainders than nodes")
   for edit price in @prices { price = (price + @scale - unused) / @scale }
   @scale = 1
+}
+
+// The choices that tie with this one differ from it just by cycles of options with no margin. So
+// each of those options, in turn, is taken if it's on a cycle with later ones, and is then final.
+fn Market.break_ties(edit self) {
+  tied = List.filled_by(@options.size, at => at).filter(at => @gain(at) == 0)
+  var ties = Ties {
+    open: List.filled(@links.size, List<Int>()),
+    group: List.filled(@links.size, -1),
+    onward: List.filled(@links.size, none),
+  }
+
+  for _, at in reverse tied {
+    ties.open[@options[at].lot].push(at)
+    ties.open[@options[at].taker].push(at)
+  }
+
+  for at in tied {
+    _ = ties.open[@options[at].lot].pop()
+    _ = ties.open[@options[at].taker].pop()
+    if @is_taken[at] { continue }
+    for crossing in ties.cycle_through(self, at) { @cross(crossing) }
+  }
+}
+
+// `open` has each node's tied options that aren't final, with the earliest at the end. No cycle
+// has nodes from two groups. During a search, `onward` has the option by which a node was reached.
+type Ties { open: List<List<Int>>, group: List<Int>, onward: List<Int?> }
+
+// Returns a cycle of this option and open ones, or an empty list if there's none.
+fn Ties.cycle_through(edit self, market: Market, at: Int) -> List<Int> {
+  option = market.options[at]
+  if @group[option.lot] != @group[option.taker] { return [] }
+
+  reached = @search_back(market, at)
+  var cycle = List<Int>(), node = option.taker
+  if @onward[node] is none {
+    // Nothing leads into these nodes from the rest of their group, and nothing ever will.
+    for member in reached { @group[member] = at }
+  } else {
+    for _ in reached {
+      crossing = @onward[node] else panic("a search only goes on from nodes that it has reached")
+      cycle.push(crossing)
+      if crossing == at { break }
+      node = market.target(crossing)
+    }
+  }
+
+  for member in reached { @onward[member] = none }
+  cycle
+}
+
+// Returns the nodes that lead to an option's lot, nearest first, and stops once its taker is one.
+fn Ties.search_back(edit self, market: Market, at: Int) -> List<Int> {
+  option = market.options[at]
+  var reached: List<Int> = [option.lot]
+  @onward[option.lot] = at
+  for position in 0..@open.size {
+    node = reached.get(position) else break
+    for crossing in @open[node] {
+      source = market.source(crossing)
+      if @onward[source] is not none or @group[source] != @group[node] { continue }
+      @onward[source] = crossing
+      reached.push(source)
+      if source == option.taker { return reached }
+
+      // The taker's option is likely to be a lot's earliest, and looking ahead saves a wide search.
+      if @open[source].last() is some(earliest) and market.source(earliest) == option.taker {
+        @onward[option.taker] = earliest
+        return reached + [option.taker]
+      }
+    }
+  }
+
+  reached
 }
