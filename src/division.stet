@@ -7,8 +7,9 @@ import ./shares { Taker, one_case }
 // owed afterwards.
 pub data Portion { share: Int, cases: Int, owed: Int }
 
-// Where one lot's cases go. `sent` has a number for each taker.
-pub data Placement { sent: List<Int>, unplaced: Int }
+// Where one lot's cases go. `sent` has a number for each taker, and `parts` has what that was
+// before rounding, in millionths of a case.
+pub data Placement { sent: List<Int>, parts: List<Int>, unplaced: Int }
 
 pub data Division { portions: List<Portion>, placements: List<Placement> }
 
@@ -27,25 +28,22 @@ pub spec fn accounts_for(placements: [Placement], lots: [Int], taker_count: Int)
   }
 }
 
-// `part` is within one case of `lot * total / all`, the lot's proportional part of `total` cases.
-pub spec fn is_proportional(part: Int, lot: Int, total: Int, all: Int) -> Bool {
-  (part * all - lot * total).abs() <= all
-}
-
 // Each taker's cases, and the unplaced ones, come from the lots in proportion to their sizes.
 pub spec fn mixes_evenly(placements: [Placement], lots: [Int]) -> Bool {
   unplaced = placements.sum(placement => placement.unplaced)
   placements.size == lots.size and every i, placement in placements {
-    is_proportional(placement.unplaced, lots[i], unplaced, lots.sum())
+    mix.is_rounded(placement.unplaced, lots[i], unplaced, lots.sum())
       and every j, cases in placement.sent {
-        is_proportional(cases, lots[i], sent_to(placements, j), lots.sum())
+        mix.is_rounded(cases, lots[i], sent_to(placements, j), lots.sum())
       }
   }
 }
 
-// `owed` is what each taker is owed from earlier rounding, in millionths of a case.
-pub fn divide(lots: [Int], takers: [Taker], owed: [Int]) -> Division {
-  require owed.size == takers.size
+// `owed` is what each taker is owed from earlier rounding, in millionths of a case, and
+// `owed_of_lots` has such a list for each lot.
+pub fn divide(lots: [Int], takers: [Taker], owed: [Int], owed_of_lots: [List<Int>]) -> Division {
+  require owed.size == takers.size, owed_of_lots.size == lots.size
+  require owed_of_lots.all(row => row.size == takers.size)
   proved require lots.all(lot => lot >= 0)
   claim result.portions.size == takers.size and accounts_for(result.placements, lots, takers.size)
   claim mixes_evenly(result.placements, lots)
@@ -101,9 +99,15 @@ pub fn divide(lots: [Int], takers: [Taker], owed: [Int]) -> Division {
   })
 
   // The unplaced cases are dealt like one more taker's, so that no item is left out altogether
-  // just because it's listed last.
-  rows = mix.deal(lots, cases + [fair.unplaced])
-  placements = rows.map(row => Placement { sent: row[..takers.size], unplaced: row[takers.size] })
+  // just because it's listed last. They have no balances, and come last in a tie.
+  all = lots.sum()
+  rows = mix.deal(lots, cases + [fair.unplaced], owed_of_lots)
+  placements = List.filled_by(lots.size, i => Placement {
+    sent: rows[i][..takers.size],
+    parts: cases.map(total => mix.part_of(lots[i], total, all)),
+    unplaced: rows[i][takers.size],
+  })
+
   prove placements.sum(placement => placement.unplaced) == fair.unplaced
   prove every j, portion in portions { sent_to(placements, j) == portion.cases }
   Division { portions, placements }

@@ -16,7 +16,7 @@ pub fn read_stock(text: Str) -> Stock {
     }
 
     edit lots = if is_chilled(row) { chilled } else { dry }
-    edit lot = lots.get_or_insert(item.key, Lot { item: item.text, cases: 0 })
+    edit lot = lots.get_or_insert(item.key, Lot { item, cases: 0 })
     lot.cases += cases
   })
 

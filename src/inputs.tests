@@ -11,8 +11,8 @@ fn pantry_mistake(rows: Str) -> Text {
 test "rows for the same item and storage are added together" {
   expect read_stock("item,cases,chilled\nMilk,3,yes\nRice,4,no\nmilk,2,Y\nMilk,1,FALSE\n")
     == Stock {
-      chilled: [Lot { item: "Milk", cases: 5 }],
-      dry: [Lot { item: "Rice", cases: 4 }, Lot { item: "Milk", cases: 1 }],
+      chilled: [Lot { item: Name("Milk"), cases: 5 }],
+      dry: [Lot { item: Name("Rice"), cases: 4 }, Lot { item: Name("Milk"), cases: 1 }],
     }
 }
 
@@ -56,10 +56,10 @@ test "columns that aren't used may share a heading" {
 
 test "a blank row is skipped, above the headings or with too few commas" {
   text = each(",,\nitem,cases,chilled\nRice,4,no\n", "item,cases,chilled\nRice,4,no\n \n")
-  expect read_stock(text).dry == [Lot { item: "Rice", cases: 4 }]
+  expect read_stock(text).dry == [Lot { item: Name("Rice"), cases: 4 }]
 }
 
 test "an item's rows are added together across apostrophes, and shown as first typed" {
   expect read_stock("item,cases,chilled\nCampbell’s,3,no\nCampbell's,4,no\nCampbell‘s,1,no\n").dry
-    == [Lot { item: "Campbell’s", cases: 8 }]
+    == [Lot { item: Name("Campbell’s"), cases: 8 }]
 }

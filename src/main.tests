@@ -284,3 +284,73 @@ test "a pantry is noted as new just when a ledger is given that lacks it" with s
       == new.map(name => "Note: {name} is new to the ledger, and starts at 0.")
   })
 }
+
+fn expect_report(arguments: Str, stdout: Str) {
+  expect run_command(arguments) == CommandResult { exit_code: 0, stdout }
+}
+
+test "the rounding of each item is saved, and made up for the next week" with scenarios {
+  with_tool(() => {
+    write_file("cases.csv", "item,cases,chilled\nFormula,1,no\nRice,9,no\n")
+    write_file("pantries.csv", "pantry,need,fridge_space\nOak,20,0\nElm,20,0\n")
+    expect_report(
+      "cases.csv pantries.csv --first-week --out week1.csv",
+      """
+        Oak: 5 cases
+             1  Formula
+             4  Rice
+
+        Elm: 5 cases
+             5  Rice
+
+                      Fridge  Chilled  Chilled    Dry   Dry    Owed  Owed
+        Pantry  Need   space    share     sent  share  sent  before   now
+        Oak       20       0     0.00        0   5.00     5    0.00  0.00
+        Elm       20       0     0.00        0   5.00     5    0.00  0.00
+
+        10 cases donated: 10 sent, 0 unplaced.
+
+        """,
+    )
+    expect read_file("week1.csv") == """
+      pantry,owed,dry: Formula,dry: Rice
+      "Oak","0.000000","-0.500000","0.500000"
+      "Elm","0.000000","0.500000","-0.500000"
+
+      """
+    second = run_command("cases.csv pantries.csv --ledger week1.csv --out week2.csv")
+    expect second.stdout.starts_with(
+      "Oak: 5 cases\n     5  Rice\n\nElm: 5 cases\n     1  Formula\n"
+    )
+    expect read_file("week2.csv") == "pantry,owed\nOak,0.000000\nElm,0.000000\n"
+  })
+}
+
+test "columns keep their order, and new ones follow in packing-list order" with scenarios {
+  with_tool(() => {
+    write_file("cases", "item,cases,chilled\nTea,1,no\nRice,1,no\nMilk,1,yes\nEggs,1,yes\n")
+    write_file("pantries", "pantry,need,fridge_space\nOak,1,9\nElm,1,9\n")
+    write_file("last", "pantry,owed,DRY: rice,dry: Oats,dry: Jam\nAsh,0,,,1\n")
+    expect run_command("cases pantries --ledger last --out next").exit_code == 0
+    expect read_file("next") is some(saved)
+      and saved.starts_with("pantry,owed,dry: Rice,dry: Jam,chilled: Milk,chilled: Eggs,dry: Tea\n")
+  })
+}
+
+test "a bad number or a repeated column for an item is refused" with scenarios {
+  with_tool(() => {
+    write_file("cases", "item,cases,chilled\nFormula,1,no\nRice,9,no\n")
+    write_file("pantries", "pantry,need,fridge_space\nOak,20,0\nElm,20,0\n")
+    write_file("last", "pantry,owed,dry: Rice\nOak,0,lots\nElm,0,\n")
+    expected = "a number of cases within a trillion of 0, with at most 6 decimal places"
+    expect run_command("cases pantries --ledger last --out next")
+      == failure(1, "last, line 2: dry: Rice must be {expected}, not \"lots\"")
+    write_file(
+      "last",
+      "pantry,owed,dry: Ben's rice,dry: BEN’S RICE\nOak,0,0.5,0.25\nElm,0,-0.5,-0.25\n",
+    )
+    expect run_command("cases pantries --ledger last --out next")
+      == failure(1, "last, line 1: there's more than one column called dry: BEN’S RICE")
+    expect read_file("next") is none
+  })
+}

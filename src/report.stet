@@ -90,7 +90,9 @@ fn item_lines(lots: [Lot], counts: [Int], suffix: Str) -> Text {
   var lines = ""
   for i, lot in lots {
     if counts[i] == 0 { continue }
-    lines.add("  {"{counts[i]}".pad_start(4)}  {printf.replace_control_chars(lot.item)}{suffix}\n")
+    lines.add(
+      "  {"{counts[i]}".pad_start(4)}  {printf.replace_control_chars(lot.item.text)}{suffix}\n"
+    )
   }
 
   lines

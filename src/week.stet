@@ -1,13 +1,13 @@
 // Plans a whole week: the chilled cases, then the dry ones, and the ledger for next week.
 import ./division { Division, accounts_for, mixes_evenly, sent_to }
 import ./drift
-import ./ledger { Ledger, Name }
+import ./ledger { Item, Ledger, Name, Storage }
 import ./rounding
 import ./shares { Taker, Weight, one_case }
 
 part history, proofs/week
 
-pub data Lot { item: Text, cases: Size }
+pub data Lot { item: Name, cases: Size }
 pub data Stock { chilled: List<Lot>, dry: List<Lot> }
 
 // `need` is in millionths, and `fridge_space` in cases.
@@ -135,13 +135,19 @@ pub fn plan(stock: Stock, pantries: [Pantry], ledger: Ledger) -> Plan {
     stock.chilled.map(lot => lot.cases),
     pantries.map(pantry => Taker { need: pantry.need, room: pantry.fridge_space }),
     owed,
+    item_balances(ledger, :chilled, stock.chilled, pantries),
   )
 
   // Any pantry has room for all of the dry cases. This week's chilled rounding already counts.
   dry_lots: List<Int> = stock.dry.map(lot => lot.cases)
   dry_cases = dry_lots.sum()
   dry_takers = pantries.map(pantry => Taker { need: pantry.need, room: dry_cases })
-  dry = division.divide(dry_lots, dry_takers, chilled.portions.map(portion => portion.owed))
+  dry = division.divide(
+    dry_lots,
+    dry_takers,
+    chilled.portions.map(portion => portion.owed),
+    item_balances(ledger, :dry, stock.dry, pantries),
+  )
   prove dry_takers.sum(taker => taker.need) == all_need and dry_cases == all_dry
   prove if all_need > 0 { dry.placements.sum(placement => placement.unplaced) == 0 }
   prove if all_need > 0 {
@@ -169,5 +175,36 @@ pub fn plan(stock: Stock, pantries: [Pantry], ledger: Ledger) -> Plan {
     next_ledger.credit(pantry.name, dry.portions[j].owed - owed[j])
   }
 
+  credit_items(edit next_ledger, :chilled, stock.chilled, pantries, chilled)
+  credit_items(edit next_ledger, :dry, stock.dry, pantries, dry)
   Plan { chilled, dry, next_ledger }
+}
+
+fn item_balances(
+  ledger: Ledger,
+  storage: Storage,
+  lots: [Lot],
+  pantries: [Pantry],
+) -> List<List<Int>> {
+  lots.map(lot => {
+    item = Item { storage, key: lot.item.key }
+    pantries.map(pantry => ledger.owed_of(item, pantry.name.key))
+  })
+}
+
+// Adds each pantry's part of each lot to its balance of that item, and subtracts what it's sent.
+fn credit_items(
+  edit ledger: Ledger,
+  storage: Storage,
+  lots: [Lot],
+  pantries: [Pantry],
+  kind: Division,
+) {
+  for i, lot in lots {
+    item = ledger.open_column(storage, lot.item)
+    placement = kind.placements[i]
+    for j, pantry in pantries {
+      ledger.credit_item(item, pantry.name, placement.parts[j] - placement.sent[j] * one_case)
+    }
+  }
 }

@@ -3,7 +3,10 @@ fn pantry(name: Str, need: Int, fridge_space: Int) -> Pantry {
 }
 
 fn stock_of(chilled: Int, dry: Int) -> Stock {
-  Stock { chilled: [Lot { item: "Milk", cases: chilled }], dry: [Lot { item: "Rice", cases: dry }] }
+  Stock {
+    chilled: [Lot { item: Name("Milk"), cases: chilled }],
+    dry: [Lot { item: Name("Rice"), cases: dry }],
+  }
 }
 
 test "chilled cases that a pantry can't keep go elsewhere, and earn it nothing" {
@@ -65,7 +68,7 @@ test "a tiny pantry gets its turn, even beside a large one with no refrigerator"
 }
 
 test "each pantry, and the unplaced list, has some of every item" {
-  lots: List<Lot> = [Lot { item: "Milk", cases: 12 }, Lot { item: "Juice", cases: 6 }]
+  lots: List<Lot> = [Lot { item: Name("Milk"), cases: 12 }, Lot { item: Name("Juice"), cases: 6 }]
   week = plan(
     Stock { chilled: lots, dry: lots.reversed() },
     [pantry("a", 2, 9), pantry("b", 1, 3)],
@@ -155,4 +158,53 @@ test "a run of weeks passes each ledger on" {
   alone = Week { stock: stock_of(0, 1), pantries: [pantry("a", 1, 0)] }
   plans = plan_weeks([both, alone, both], ["a", "b"])
   expect plans.map(week => week.dry.placements[0].sent) == [[1, 0], [1], [0, 1]]
+}
+
+fn lots_of(lots: [(Text, Size)]) -> List<Lot> {
+  lots.map(((item, cases)) => Lot { item: Name(item), cases })
+}
+
+test "a small pantry and a large one each get their part of a scarce item over a year" {
+  stock = Stock { chilled: [], dry: lots_of([("Diapers", 1), ("Rice", 29)]) }
+  pantries = [pantry("small", 9, 0), pantry("large", 261, 0)]
+  var ledger = Ledger(), diapers = 0
+  for _ in 0..60 {
+    week = plan(stock, pantries, ledger)
+    diapers += week.dry.placements[0].sent[0]
+    ledger = week.next_ledger
+  }
+
+  expect diapers == 2
+}
+
+test "an item's balance waits for the pantry and the item, and is only for that storage" {
+  lots = lots_of([("Milk", 1), ("Rice", 1)])
+  both = [pantry("a", 1, 9), pantry("b", 1, 9)]
+  var ledger = plan(Stock { chilled: [], dry: lots }, both, Ledger()).next_ledger
+  ledger = plan(Stock { chilled: [], dry: lots }, both[..1], ledger).next_ledger
+  ledger = plan(Stock { chilled: [], dry: lots_of([("Tea", 2)]) }, both, ledger).next_ledger
+  week = plan(Stock { chilled: lots, dry: lots_of([("MILK", 1), ("rice", 1)]) }, both, ledger)
+  expect week.chilled.placements[0].sent == [1, 0] and week.dry.placements[0].sent == [0, 1]
+}
+
+test "item balances never change a pantry's cases or its overall balance" (
+  cases: [Small; 3],
+  drawn: [(Small, Small, i32, [i32; 6]); 3],
+) {
+  lots = lots_of(List.filled_by(3, i => ("item {i}", cases[i])))
+  pantries = List.filled_by(3, j => pantry("{j}", drawn[j].0, drawn[j].1))
+  var plain = Ledger()
+  for j, listed in pantries { plain.credit(listed.name, drawn[j].2) }
+
+  var full = copy plain
+  for i in 0..6 {
+    item = full.open_column(if i < 3 { :chilled } else { :dry }, lots[i % 3].item)
+    for j, listed in pantries { full.credit_item(item, listed.name, drawn[j].3[i]) }
+  }
+
+  stock = Stock { chilled: lots, dry: lots }
+  (first, second) = (plan(stock, pantries, plain), plan(stock, pantries, full))
+  expect first.chilled.portions == second.chilled.portions
+    and first.dry.portions == second.dry.portions
+  expect first.next_ledger.accounts == second.next_ledger.accounts
 }
