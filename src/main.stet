@@ -1,4 +1,4 @@
-// fair-share CASES PANTRIES (--ledger FILE | --first-week) --out FILE
+// fair-share CASES PANTRIES (--ledger FILE | --first-week) --out FILE [--by-item]
 //
 // This is the only module that touches files. It reads them all, plans the week, saves the new
 // ledger and then prints the plan.
@@ -21,6 +21,7 @@ data Options {
   first_week: Bool,    // start with nobody owed anything, in place of --ledger
   out: cli.File,       // where to write the ledger for next week
   replace: Bool,       // overwrite the --out file, as when redoing a week
+  by_item: Bool,       // end the report with who gets how much of each item, and why
 } where (ledger is none) == first_week, "give either --ledger or --first-week"
 
 Options is cli.Cli { cases as "CASES", pantries as "PANTRIES", out as "-o --out" }
@@ -120,9 +121,10 @@ fn run(options: Options) {
     last ledger_file.write returned text and contents == text
   }
 
-  claim before report.write(stock, pantries, ledger, reported, is_first_week) {
+  claim before report.write(stock, pantries, ledger, reported, is_first_week, by_item) {
     (last week.plan(stock, pantries, ledger) returned plan and identical(reported, plan))
       and is_first_week == (options.ledger is none)
+      and by_item == options.by_item
   }
 
   claim before io.write_stdout(printed) {
@@ -138,7 +140,7 @@ fn run(options: Options) {
   if options.ledger is some(file) { check_is_not_output(file, options.out) }
 
   plan = week.plan(stock, pantries, ledger)
-  text = report.write(stock, pantries, ledger, plan, options.first_week)
+  text = report.write(stock, pantries, ledger, plan, options.first_week, options.by_item)
   save_ledger(options.out, ledger_file.write(plan.next_ledger), options.replace)
   io.write_stdout(text) catch e {
     message = "the ledger was saved, but the plan wasn't all printed ({e.unquoted()}); run it again"

@@ -2,7 +2,7 @@
 import printf
 import unicode
 import ./division { Division, Placement }
-import ./ledger { Ledger }
+import ./ledger { Item, Ledger, Storage }
 import ./sheet { Millionths }
 import ./week { Lot, Pantry, Plan, Stock }
 
@@ -12,6 +12,7 @@ pub fn write(
   ledger: Ledger,
   plan: Plan,
   is_first_week: Bool,
+  by_item: Bool,
 ) -> Text {
   var sections = List<Text>()
   for j, pantry in pantries {
@@ -39,6 +40,13 @@ pub fn write(
   notes = ledger_notes(pantries, ledger)
   if not is_first_week and not notes.is_empty() {
     sections.push(notes.map(note => "Note: {printf.replace_control_chars(note)}\n").join(""))
+  }
+
+  if by_item {
+    sections.append(
+      item_sections(:chilled, stock.chilled, plan.chilled, pantries, ledger, plan.next_ledger)
+    )
+    sections.append(item_sections(:dry, stock.dry, plan.dry, pantries, ledger, plan.next_ledger))
   }
 
   sections.join("\n")
@@ -83,16 +91,19 @@ fn packing_list(title: Str, stock: Stock, plan: Plan, part: fn(Placement) -> Int
   chilled = plan.chilled.placements.map(part)
   dry = plan.dry.placements.map(part)
   heading = "{printf.replace_control_chars(title)}: {cases(chilled.sum() + dry.sum())}\n"
-  heading + item_lines(stock.chilled, chilled, " (chilled)") + item_lines(stock.dry, dry, "")
+  heading + item_lines(stock.chilled, chilled, :chilled) + item_lines(stock.dry, dry, :dry)
 }
 
-fn item_lines(lots: [Lot], counts: [Int], suffix: Str) -> Text {
+fn label(lot: Lot, storage: Storage) -> Text {
+  name = printf.replace_control_chars(lot.item.text)
+  if storage is :chilled { "{name} (chilled)" } else { name }
+}
+
+fn item_lines(lots: [Lot], counts: [Int], storage: Storage) -> Text {
   var lines = ""
   for i, lot in lots {
     if counts[i] == 0 { continue }
-    lines.add(
-      "  {"{counts[i]}".pad_start(4)}  {printf.replace_control_chars(lot.item.text)}{suffix}\n"
-    )
+    lines.add("  {"{counts[i]}".pad_start(4)}  {label(lot, storage)}\n")
   }
 
   lines
@@ -130,6 +141,53 @@ fn shares_table(pantries: [Pantry], ledger: Ledger, plan: Plan) -> Text {
     :right,
     :right,
   ])
+}
+
+// Returns a section for each of the lots that has any cases.
+fn item_sections(
+  storage: Storage,
+  lots: [Lot],
+  kind: Division,
+  pantries: [Pantry],
+  before: Ledger,
+  now: Ledger,
+) -> List<Text> {
+  var sections = List<Text>()
+  for i, lot in lots {
+    if lot.cases == 0 { continue }
+    placement = kind.placements[i]
+    left = if placement.unplaced > 0 { ", {placement.unplaced} unplaced" } else { "" }
+    var section = "{label(lot, storage)}: {cases(lot.cases)}{left}\n"
+    item = Item { storage, key: lot.item.key }
+    if not pantries.is_empty() {
+      section.add(item_table(item, placement, pantries, before, now))
+    }
+
+    sections.push(section)
+  }
+
+  sections
+}
+
+fn item_table(
+  item: Item,
+  placement: Placement,
+  pantries: [Pantry],
+  before: Ledger,
+  now: Ledger,
+) -> Text {
+  var rows: List<List<Text>> = [["Pantry", "Part", "Sent", "Owed before", "Owed now"]]
+  for j, pantry in pantries {
+    rows.push([
+      pantry.name.text,
+      two_places(placement.parts[j]),
+      "{placement.sent[j]}",
+      two_places(before.owed_of(item, pantry.name.key)),
+      two_places(now.owed_of(item, pantry.name.key)),
+    ])
+  }
+
+  unicode.format_table(rows, [:left, :right, :right, :right, :right])
 }
 
 type Hundredths = Decimal(2)

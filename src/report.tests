@@ -1,11 +1,23 @@
 import ./inputs
 import ./ledger_file
 
-fn report_of(case_rows: Str, pantry_rows: Str, ledger_rows: Str = "") -> Text {
+fn report_of(
+  case_rows: Str,
+  pantry_rows: Str,
+  ledger_rows: Str = "",
+  by_item: Bool = false,
+) -> Text {
   stock = inputs.read_stock("item,cases,chilled\n{case_rows}")
   pantries = inputs.read_pantries("pantry,need,fridge_space\n{pantry_rows}")
   ledger = ledger_file.read("pantry,owed\n{ledger_rows}")
-  write(stock, pantries, ledger, week.plan(stock, pantries, ledger), is_first_week: false)
+  write(
+    stock,
+    pantries,
+    ledger,
+    week.plan(stock, pantries, ledger),
+    is_first_week: false,
+    by_item: by_item,
+  )
 }
 
 test "a week with more milk than refrigerator space" {
@@ -42,7 +54,7 @@ test "a week with no pantries" {
 }
 
 test "a name can't add a line or control the terminal" {
-  report = report_of("\"Rice\n9 Tea\",1,no", "Oak\u{1b}[2J,1,0")
+  report = report_of("\"Rice\n9 Tea\",1,no", "Oak\u{1b}[2J,1,0", by_item: each(false, true))
   expect not report.contains("\u{1b}") and not report.contains("\n9")
 }
 
@@ -60,4 +72,21 @@ test "a misspelled pantry shows up as one that's new and one that's away" {
 test "a ledger that doesn't balance is pointed out" {
   expect report_of("", "Oak,1,0", "Oak,0.25")
     .ends_with("\nNote: The ledger's balances don't add up to 0, so it has been edited.\n")
+}
+
+test "with no pantries, an item's section is only its heading" {
+  expect report_of("Rice,1,no\nTea,0,no\nMilk,2,yes", "", by_item: true)
+    .ends_with("3 unplaced.\n\nMilk (chilled): 2 cases, 2 unplaced\n\nRice: 1 case, 1 unplaced\n")
+}
+
+test "the items come after the notes, and have a row for a pantry that's closed" {
+  (case_rows, pantry_rows) = ("Rice,1,no", "Corner Shelf,1,0\nAsh,0,0")
+  expect report_of(case_rows, pantry_rows, by_item: true) == report_of(case_rows, pantry_rows) + """
+
+    Rice: 1 case
+    Pantry        Part  Sent  Owed before  Owed now
+    Corner Shelf  1.00     1         0.00      0.00
+    Ash           0.00     0         0.00      0.00
+
+    """
 }
