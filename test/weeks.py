@@ -18,20 +18,37 @@ def write_csv(path, header, rows):
         csv.writer(file).writerows([header.split(",")] + rows)
 
 
+def read_item_balances(path):
+    """Returns {heading: {pantry: millionths}}, in the order of the columns."""
+    with open(path) as file:
+        headings, *rows = csv.reader(file)
+    assert headings[:2] == ["pantry", "owed"]
+    return {
+        heading: Counter({row[0]: int(row[at].lstrip("'").replace(".", "")) for row in rows})
+        for at, heading in enumerate(headings)
+        if at >= 2
+    }
+
+
 def run(lots, pantries, is_first):
-    """Returns each printed list as {item: cases}, the numbers in each row of the table, and the new
-    ledger, which it keeps for next time."""
+    """Returns each printed list as {item: cases}, the numbers in each row of the table, the lines of
+    the items' sections, and the new ledger, which it keeps for next time."""
     write_csv("cases.csv", "item,cases,chilled", lots)
     write_csv("pantries.csv", "pantry,need,fridge_space", pantries)
     start = ["--first-week"] if is_first else ["--ledger", "last.csv"]
     command = [os.environ["PROGRAM"], "cases.csv", "pantries.csv", *start, "--out", "next.csv"]
-    report = subprocess.run(command, check=True, stdout=subprocess.PIPE, text=True).stdout
+    report = subprocess.run([*command, "--by-item"], check=True, stdout=subprocess.PIPE, text=True).stdout
     os.replace("next.csv", "last.csv")
 
-    lists, table = {"UNPLACED": Counter()}, {}
+    lists, table, by_item = {"UNPLACED": Counter()}, {}, []
+    is_past_totals = False
     for section in report.split("\n\n"):
         heading, *lines = section.splitlines()
-        if heading.endswith((" case", " cases")):
+        if is_past_totals:
+            by_item += [] if heading.startswith("Note:") else [[heading, *lines]]
+        elif " donated: " in heading:
+            is_past_totals = True
+        elif heading.endswith((" case", " cases")):
             items = Counter({line.split()[1]: int(line.split()[0]) for line in lines})
             assert sum(items.values()) == int(heading.split()[-2])
             lists[heading.split()[0].rstrip(":")] = items
@@ -41,7 +58,8 @@ def run(lots, pantries, is_first):
     donated, unplaced = sum(cases for _, cases, _ in lots), sum(lists["UNPLACED"].values())
     assert f" donated: {donated - unplaced} sent, {unplaced} unplaced.\n" in report
     with open("last.csv") as file:
-        return lists, table, {row["pantry"]: Fraction(row["owed"]) for row in csv.DictReader(file)}
+        ledger = {row["pantry"]: Fraction(row["owed"]) for row in csv.DictReader(file)}
+    return lists, table, by_item, ledger
 
 
 def exact_shares(cases, needs, rooms):
@@ -95,9 +113,71 @@ def check_exactly(lots, pantries, before, lists, table, after):
         assert all(abs(shown - number) <= Fraction(1, 200) for shown, number in zip(table[name], row))
 
 
+def check_no_better_way(cells):
+    """`cells` has (item, taker, owed, is_up) for each part with a fraction, in the order for ties.
+    Any other way differs by rings of parts that go up and down in turn, so no ring may gain."""
+    moves = []
+    for at, (item, taker, owed, is_up) in enumerate(cells):
+        # A cell counts for more than all the later ones together, but for less than a millionth.
+        worth = (owed << len(cells)) + (1 << (len(cells) - 1 - at))
+        moves.append((taker, item, -worth) if is_up else (item, taker, worth))
+    gains = {node: 0 for move in moves for node in move[:2]}
+    for _ in range(len(gains) + 1):
+        before = dict(gains)
+        for source, target, gain in moves:
+            gains[target] = max(gains[target], gains[source] + gain)
+        if gains == before:
+            return
+    assert False, cells
+
+
+def two_places(millionths):
+    hundredths = (abs(millionths) + 5000) // 10000
+    return f"{'-' if millionths < 0 < hundredths else ''}{hundredths // 100}.{hundredths % 100:02}"
+
+
+def check_items(lots, pantries, before, lists, by_item, after):
+    """Checks each part, the choice of leftovers, the items' sections and the ledger's columns."""
+    names = [name for name, _, _ in pantries]
+    owed = {heading: Counter(column) for heading, column in before.items()}
+    sections = []
+    for kind, storage, suffix in [("yes", "chilled", " (chilled)"), ("no", "dry", "")]:
+        stock = {item: cases for item, cases, chilled in lots if chilled == kind and cases}
+        donated = sum(stock.values())
+        rows, cells = {item: [] for item in stock}, []
+        for name in names + ["UNPLACED"]:
+            total = sum(lists[name][item] for item in stock)
+            for item, cases in stock.items():
+                sent, (down, rest) = lists[name][item], divmod(cases * total, donated)
+                assert sent == down or sent == down + 1 and rest
+                owed_if_down = 0
+                if name != "UNPLACED":
+                    part, rest_of_part = divmod(cases * total * 10**6, donated)
+                    part += 2 * rest_of_part >= donated
+                    column = owed.setdefault(f"{storage}: {item}", Counter())
+                    was, owed_if_down = column[name], column[name] + part - down * 10**6
+                    column[name] += part - sent * 10**6
+                    rows[item].append([name, two_places(part), str(sent), *map(two_places, [was, column[name]])])
+                if rest:
+                    cells.append((item, name, owed_if_down, sent > down))
+
+        if len(cells) < 2000:  # It's too slow for the largest weeks.
+            check_no_better_way(cells)
+        for item, cases in stock.items():
+            left = f", {lists['UNPLACED'][item]} unplaced" if lists["UNPLACED"][item] else ""
+            sections.append((f"{item}{suffix}: {cases} case{'s' * (cases != 1)}{left}", rows[item]))
+
+    assert [(heading, list(map(str.split, lines[1:]))) for heading, *lines in by_item] == sections
+    assert list(after) == [heading for heading, column in owed.items() if any(column.values())]
+    for heading, column in after.items():
+        assert all(column[name] == owed[heading][name] for name in {*column, *owed[heading]})
+
+
 def check_week(lots, pantries, before):
     """Runs one week on the ledger `before`, or none in the first week, and returns the new one."""
-    lists, table, after = run(lots, pantries, before is None)
+    items_before = {} if before is None else read_item_balances("last.csv")
+    lists, table, by_item, after = run(lots, pantries, before is None)
+    check_items(lots, pantries, items_before, lists, by_item, read_item_balances("last.csv"))
     check_exactly(lots, pantries, before, lists, table, after)
     owed = dict(before or {})
     needs = {name: need for name, need, _ in pantries}
@@ -156,6 +236,13 @@ for _ in range(104):
     ledger = check_week(random_lots(3, 5), pantries, ledger)
     check_balances_are_small(ledger)
 
+# Larger weeks, some full of ties, with too little refrigerator space for the chilled cases.
+for needs, most in [([5], 3), ([5], 40), ([1, 2, 4], 8), (range(1, 300), 30)]:
+    ledger, lots = None, random_lots(30, most)
+    for _ in range(6):
+        pantries = [[f"p{j}", rng.choice(needs), most // 4] for j in rng.sample(range(30), 24)]
+        ledger = check_week(rng.sample(lots, 26), pantries, ledger)
+
 # A tiny pantry joins late and comes every other week, for a twentieth of a case each time, while
 # the others are replaced one by one. It's never a whole case behind or ahead.
 ledger, visits, turns = None, 0, 0
@@ -176,4 +263,10 @@ for kind in ["yes", "no"]:
     pantries = [["A", trillion - 4, trillion], ["B", 3, trillion], ["C", 1, 0]]
     ledger = {"A": trillion, "B": -trillion}
     write_csv("last.csv", "pantry,owed", [list(entry) for entry in ledger.items()])
+    check_week(lots, pantries, ledger)
+
+    # The same, with the largest item balances.
+    storage, most = "chilled" if kind == "yes" else "dry", f"{trillion}.000000"
+    rows = [["A", trillion, most, f"-{most}"], ["B", -trillion, f"-{most}", most]]
+    write_csv("last.csv", f"pantry,owed,{storage}: most,{storage}: few", rows)
     check_week(lots, pantries, ledger)
