@@ -39,6 +39,24 @@ pub spec fn mixes_evenly(placements: [Placement], lots: [Int]) -> Bool {
   }
 }
 
+// Each placement has every taker's part of its lot.
+pub spec fn has_parts(placements: [Placement], lots: [Int], taker_count: Int) -> Bool {
+  placements.size == lots.size and every i, placement in placements {
+    placement.parts.size == taker_count and every j, part in placement.parts {
+      part == mix.millionths(lots[i], sent_to(placements, j), lots.sum())
+    }
+  }
+}
+
+// No other way to meet the same totals puts the lots' leftovers where they're more owed. The
+// unplaced cases are those of one more taker, which has no balances.
+pub spec fn takes_turns(kind: Division, lots: [Int], owed_of_lots: [List<Int>]) -> Bool {
+  rows = kind.placements.map(placement => placement.sent + [placement.unplaced])
+  totals = kind.portions.map(portion => portion.cases)
+    + [kind.placements.sum(placement => placement.unplaced)]
+  mix.is_most_owed(rows, lots, totals, owed_of_lots)
+}
+
 // `owed` is what each taker is owed from earlier rounding, in millionths of a case, and
 // `owed_of_lots` has such a list for each lot.
 pub fn divide(lots: [Int], takers: [Taker], owed: [Int], owed_of_lots: [List<Int>]) -> Division {
@@ -46,7 +64,8 @@ pub fn divide(lots: [Int], takers: [Taker], owed: [Int], owed_of_lots: [List<Int
   require owed_of_lots.all(row => row.size == takers.size)
   proved require lots.all(lot => lot >= 0)
   claim result.portions.size == takers.size and accounts_for(result.placements, lots, takers.size)
-  claim mixes_evenly(result.placements, lots)
+  claim mixes_evenly(result.placements, lots) and has_parts(result.placements, lots, takers.size)
+  claim takes_turns(result, lots, owed_of_lots)
   claim every j, portion in result.portions {
     sent_to(result.placements, j) == portion.cases
       and portion.cases <= takers[j].room
@@ -110,5 +129,7 @@ pub fn divide(lots: [Int], takers: [Taker], owed: [Int], owed_of_lots: [List<Int
 
   prove placements.sum(placement => placement.unplaced) == fair.unplaced
   prove every j, portion in portions { sent_to(placements, j) == portion.cases }
+  prove placements.map(placement => placement.sent + [placement.unplaced]) == rows
+  prove portions.map(portion => portion.cases) == cases
   Division { portions, placements }
 }

@@ -2,6 +2,8 @@
 import ./leftovers { Option }
 import ./shares { one_case }
 
+part proofs/mix
+
 // A way to deal the lots, in which taker j gets `rows[i][j]` cases of lot i.
 pub spec data Way { rows: List<List<Int>> }
 
@@ -22,16 +24,20 @@ pub spec fn millionths(lot: Int, total: Int, all: Int) -> Int {
   if all > 0 { (2 * lot * total * one_case + all) / (2 * all) } else { 0 }
 }
 
-// Every lot is used up and every total is met, with each part rounded up or down.
-pub spec fn is_fair(rows: [List<Int>], lots: [Int], totals: [Int]) -> Bool {
+// Every lot is used up and every total is met.
+pub spec fn meets_totals(rows: [List<Int>], lots: [Int], totals: [Int]) -> Bool {
   rows.size == lots.size
     and (every i, row in rows { row.size == totals.size and row.sum() == lots[i] })
-    and (every j, total in totals { rows.sum(row => row.get(j) else 0) == total })
-    and every i, row in rows {
-      every j, cases in row {
-        cases >= 0 and is_rounded(cases, lots[i], totals[j], lots.sum())
-      }
+    and every j, total in totals { rows.sum(row => row.get(j) else 0) == total }
+}
+
+// The same, with each part rounded up or down.
+pub spec fn is_fair(rows: [List<Int>], lots: [Int], totals: [Int]) -> Bool {
+  meets_totals(rows, lots, totals) and every i, row in rows {
+    every j, cases in row {
+      cases >= 0 and is_rounded(cases, lots[i], totals[j], lots.sum())
     }
+  }
 }
 
 // What taker j would be owed of lot i afterwards if its part were rounded down, or 0 if it keeps no
@@ -42,12 +48,24 @@ pub spec fn owed_if_down(lots: [Int], totals: [Int], owed: [List<Int>], i: Int, 
   balance + millionths(lot, total, lots.sum()) - down(lot, total, lots.sum()) * one_case
 }
 
-// That amount, added up over the parts that are rounded up.
-pub spec fn owed_where_up(rows: [List<Int>], lots: [Int], totals: [Int], owed: [List<Int>]) -> Int {
-  range_list(0, lots.size).sum(i => range_list(0, totals.size).sum(j => {
+// That amount, added up over those of the first `count` parts of lot i that are rounded up.
+pub spec fn owed_in_row(
+  rows: [List<Int>],
+  lots: [Int],
+  totals: [Int],
+  owed: [List<Int>],
+  i: Int,
+  count: Int,
+) -> Int {
+  range_list(0, count).sum(j => {
     is_up = cell(rows, i, j) > down(lots.get(i) else 0, totals.get(j) else 0, lots.sum())
     if is_up { owed_if_down(lots, totals, owed, i, j) } else { 0 }
-  }))
+  })
+}
+
+// The same, over all the parts that are rounded up.
+pub spec fn owed_where_up(rows: [List<Int>], lots: [Int], totals: [Int], owed: [List<Int>]) -> Int {
+  range_list(0, lots.size).sum(i => owed_in_row(rows, lots, totals, owed, i, totals.size))
 }
 
 // No fair way puts the leftovers where they're more owed than this one does.
@@ -67,10 +85,11 @@ pub fn deal(lots: [Int], totals: [Int], owed: [List<Int>]) -> List<List<Int>> {
   require owed.size == lots.size
   proved require lots.all(lot => lot >= 0) and totals.all(total => total >= 0)
   proved require lots.sum() == totals.sum()
-  claim is_fair(result, lots, totals)
+  claim is_fair(result, lots, totals) and is_most_owed(result, lots, totals, owed)
 
   (rows, prices) = propose(lots, totals, owed)
   if not passes_check(rows, prices, lots, totals, owed) { panic("the search finds the best way") }
+  proof prices_show_most_owed(rows, prices, lots, totals, owed)
   rows
 }
 
@@ -109,23 +128,54 @@ fn passes_check(
   totals: [Int],
   owed: [List<Int>],
 ) -> Bool {
+  proved require owed.size == lots.size
+  proved require lots.all(lot => lot >= 0) and totals.all(total => total >= 0)
+  proved require lots.sum() == totals.sum()
+  claim if result {
+    is_fair(rows, lots, totals) and follows_prices(rows, prices, lots, totals, owed)
+  }
+
+  if prices.size != lots.size + totals.size or not adds_up(rows, lots, totals) { return false }
   all = lots.sum()
-  rows.size == lots.size
-    and prices.size == lots.size + totals.size
-    and (every i, row in rows { row.size == totals.size and row.sum() == lots[i] })
-    and (every j, total in totals { rows.sum(row => row[j]) == total })
-    and every i, row in rows {
-      every j, cases in row {
-        rise = prices[lots.size + j] - prices[i]
-        is_right(
-          cases,
-          lots[i],
-          totals[j],
-          all,
-          worth(lots[i], totals[j], all, owed[i].get(j)) - rise,
-        )
+  for i, lot in lots {
+    invariant every done in 0..i {
+      every j in 0..totals.size {
+        part_follows_prices(rows, prices, lots, totals, owed, done, j)
       }
     }
+
+    for j, total in totals {
+      invariant every done in 0..j {
+        part_follows_prices(rows, prices, lots, totals, owed, i, done)
+      }
+
+      margin = worth(lot, total, all, owed[i].get(j)) - (prices[lots.size + j] - prices[i])
+      if not is_right(rows[i][j], lot, total, all, margin) { return false }
+    }
+  }
+
+  true
+}
+
+fn adds_up(rows: [List<Int>], lots: [Int], totals: [Int]) -> Bool {
+  claim if result { meets_totals(rows, lots, totals) }
+
+  if rows.size != lots.size { return false }
+  for i, row in rows {
+    invariant every done in 0..i {
+      rows[done].size == totals.size and rows[done].sum() == lots[done]
+    }
+
+    if row.size != totals.size or row.sum() != lots[i] { return false }
+  }
+
+  for j, total in totals {
+    invariant every done in 0..j { rows.sum(row => row.get(done) else 0) == totals[done] }
+
+    if rows.sum(row => row[j]) != total { return false }
+  }
+
+  true
 }
 
 fn is_right(cases: Int, lot: Int, total: Int, all: Int, margin: i128) -> Bool {

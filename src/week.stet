@@ -1,5 +1,7 @@
 // Plans a whole week: the chilled cases, then the dry ones, and the ledger for next week.
-import ./division { Division, accounts_for, mixes_evenly, sent_to }
+import ./division {
+  Division, Placement, accounts_for, has_parts, mixes_evenly, sent_to, takes_turns,
+}
 import ./drift
 import ./ledger { Item, Ledger, Name, Storage }
 import ./rounding
@@ -54,6 +56,51 @@ spec fn serves_most_owed(kind: Division, owed: [Int]) -> Bool {
   }
 }
 
+// What each pantry is owed of each lot's item.
+spec fn owed_of_lots(
+  ledger: Ledger,
+  storage: Storage,
+  lots: [Lot],
+  pantries: [Pantry],
+) -> [List<Int>] {
+  lots.map(
+    lot => pantries.map(
+      pantry => ledger.owed_of(Item { storage, key: lot.item.key }, pantry.name.key)
+    )
+  )
+}
+
+// The part of one lot, less what's sent, for the pantry with this key among the first `count`.
+spec fn lot_shortfall(key: Str, pantries: [Pantry], placement: Placement, count: Int) -> Int {
+  range_list(0, count).sum(j => {
+    if pantries.get(j) is some(pantry) and pantry.name.key == key {
+      (placement.parts.get(j) else 0) - (placement.sent.get(j) else 0) * one_case
+    } else {
+      0
+    }
+  })
+}
+
+// The same for the item with this key among the first `count` lots, or 0 if there's none.
+spec fn item_shortfall(
+  item_key: Str,
+  key: Str,
+  lots: [Lot],
+  pantries: [Pantry],
+  kind: Division,
+  count: Int,
+) -> Int {
+  range_list(0, count).sum(i => {
+    if lots.get(i) is some(lot)
+        and lot.item.key == item_key
+        and kind.placements.get(i) is some(placement) {
+      lot_shortfall(key, pantries, placement, pantries.size)
+    } else {
+      0
+    }
+  })
+}
+
 pub fn plan(stock: Stock, pantries: [Pantry], ledger: Ledger) -> Plan {
   claim terminates
 
@@ -71,9 +118,33 @@ pub fn plan(stock: Stock, pantries: [Pantry], ledger: Ledger) -> Plan {
       and result.dry.portions[j].cases == sent_to(result.dry.placements, j)
   }
 
-  // Each pantry gets the items in the proportions in which they were donated.
+  // Each pantry gets its part of each item, rounded up or down.
   claim mixes_evenly(result.chilled.placements, stock.chilled.map(lot => lot.cases))
   claim mixes_evenly(result.dry.placements, stock.dry.map(lot => lot.cases))
+
+  // No other such plan puts the items' leftovers where they're more owed.
+  claim takes_turns(
+    result.chilled,
+    stock.chilled.map(lot => lot.cases),
+    owed_of_lots(ledger, :chilled, stock.chilled, pantries),
+  )
+  claim takes_turns(
+    result.dry,
+    stock.dry.map(lot => lot.cases),
+    owed_of_lots(ledger, :dry, stock.dry, pantries),
+  )
+
+  // An item balance changes by just the part less what's sent, so it waits while either is away.
+  claim has_parts(result.chilled.placements, stock.chilled.map(lot => lot.cases), pantries.size)
+  claim has_parts(result.dry.placements, stock.dry.map(lot => lot.cases), pantries.size)
+  claim every item: Item, key: Text {
+    result.next_ledger.owed_of(item, key)
+      == ledger.owed_of(item, key) + match item.storage {
+        :chilled =>
+          item_shortfall(item.key, key, stock.chilled, pantries, result.chilled, stock.chilled.size)
+        :dry => item_shortfall(item.key, key, stock.dry, pantries, result.dry, stock.dry.size)
+      }
+  }
 
   // No case is unplaced while a pantry that needs food could take it.
   claim every j, pantry in pantries {
@@ -165,6 +236,7 @@ pub fn plan(stock: Stock, pantries: [Pantry], ledger: Ledger) -> Plan {
 
   var next_ledger = ledger
   for j, pantry in pantries {
+    invariant identical(next_ledger.columns, ledger.columns)
     invariant every key: Text {
       next_ledger.owed(key)
         == ledger.owed(key)
@@ -186,6 +258,8 @@ fn item_balances(
   lots: [Lot],
   pantries: [Pantry],
 ) -> List<List<Int>> {
+  claim result == owed_of_lots(ledger, storage, lots, pantries)
+
   lots.map(lot => {
     item = Item { storage, key: lot.item.key }
     pantries.map(pantry => ledger.owed_of(item, pantry.name.key))
@@ -200,11 +274,50 @@ fn credit_items(
   pantries: [Pantry],
   kind: Division,
 ) {
+  claim every key: Text { ledger.owed(key) == (old ledger).owed(key) }
+  claim every item: Item, key: Text {
+    ledger.owed_of(item, key)
+      == (old ledger).owed_of(item, key)
+        + if item.storage == storage {
+          item_shortfall(item.key, key, lots, pantries, kind, lots.size)
+        } else {
+          0
+        }
+  }
+
   for i, lot in lots {
-    item = ledger.open_column(storage, lot.item)
-    placement = kind.placements[i]
-    for j, pantry in pantries {
-      ledger.credit_item(item, pantry.name, placement.parts[j] - placement.sent[j] * one_case)
+    invariant every key: Text { ledger.owed(key) == (old ledger).owed(key) }
+    invariant every item: Item, key: Text {
+      ledger.owed_of(item, key)
+        == (old ledger).owed_of(item, key)
+          + if item.storage == storage {
+            item_shortfall(item.key, key, lots, pantries, kind, i)
+          } else {
+            0
+          }
     }
+
+    column = ledger.open_column(storage, lot.item)
+    credit_lot(edit ledger, column, pantries, kind.placements[i])
+  }
+}
+
+fn credit_lot(edit ledger: Ledger, item: Item, pantries: [Pantry], placement: Placement) {
+  claim every key: Text { ledger.owed(key) == (old ledger).owed(key) }
+  claim every other: Item, key: Text {
+    ledger.owed_of(other, key)
+      == (old ledger).owed_of(other, key)
+        + if other == item { lot_shortfall(key, pantries, placement, pantries.size) } else { 0 }
+  }
+
+  for j, pantry in pantries {
+    invariant every key: Text { ledger.owed(key) == (old ledger).owed(key) }
+    invariant every other: Item, key: Text {
+      ledger.owed_of(other, key)
+        == (old ledger).owed_of(other, key)
+          + if other == item { lot_shortfall(key, pantries, placement, j) } else { 0 }
+    }
+
+    ledger.credit_item(item, pantry.name, placement.parts[j] - placement.sent[j] * one_case)
   }
 }
