@@ -66,6 +66,7 @@ pub fn divide(lots: [Int], takers: [Taker], owed: [Int], owed_of_lots: [List<Int
   claim result.portions.size == takers.size and accounts_for(result.placements, lots, takers.size)
   claim mixes_evenly(result.placements, lots) and has_parts(result.placements, lots, takers.size)
   claim takes_turns(result, lots, owed_of_lots)
+  claim result.portions == apportion(lots, takers, owed)
   claim every j, portion in result.portions {
     sent_to(result.placements, j) == portion.cases
       and portion.cases <= takers[j].room
@@ -109,27 +110,36 @@ pub fn divide(lots: [Int], takers: [Taker], owed: [Int], owed_of_lots: [List<Int
   // One taker's gain is another's loss.
   claim result.portions.sum(portion => portion.owed) == owed.sum()
 
-  fair = shares.fair_shares(lots.sum(), takers)
-  prove every share in fair.millionths { share <= fair.millionths.sum() }
-  cases = rounding.round_all(fair.millionths.map(share => i128(share)), one_case, owed)
-  portions = List.filled_by(takers.size, j => {
-    share = fair.millionths[j]
-    Portion { share, cases: cases[j], owed: owed[j] + share - cases[j] * one_case }
-  })
+  portions = apportion(lots, takers, owed)
+  cases = portions.map(portion => portion.cases)
+  unplaced = lots.sum() - cases.sum()
 
   // The unplaced cases are dealt like one more taker's, so that no item is left out altogether
   // just because it's listed last. They have no balances, and come last in a tie.
   all = lots.sum()
-  rows = mix.deal(lots, cases + [fair.unplaced], owed_of_lots)
+  rows = mix.deal(lots, cases + [unplaced], owed_of_lots)
   placements = List.filled_by(lots.size, i => Placement {
     sent: rows[i][..takers.size],
     parts: cases.map(total => mix.part_of(lots[i], total, all)),
     unplaced: rows[i][takers.size],
   })
 
-  prove placements.sum(placement => placement.unplaced) == fair.unplaced
+  prove placements.sum(placement => placement.unplaced) == unplaced
   prove every j, portion in portions { sent_to(placements, j) == portion.cases }
   prove placements.map(placement => placement.sent + [placement.unplaced]) == rows
-  prove portions.map(portion => portion.cases) == cases
   Division { portions, placements }
+}
+
+// Decides how many cases each taker gets, without knowing what it is owed of any item.
+pub fn apportion(lots: [Int], takers: [Taker], owed: [Int]) -> List<Portion> {
+  require owed.size == takers.size
+  claim result.size == takers.size
+
+  fair = shares.fair_shares(lots.sum(), takers)
+  prove every share in fair.millionths { share <= fair.millionths.sum() }
+  cases = rounding.round_all(fair.millionths.map(share => i128(share)), one_case, owed)
+  List.filled_by(takers.size, j => {
+    share = fair.millionths[j]
+    Portion { share, cases: cases[j], owed: owed[j] + share - cases[j] * one_case }
+  })
 }

@@ -184,6 +184,19 @@ pub fn plan(stock: Stock, pantries: [Pantry], ledger: Ledger) -> Plan {
     ledger.owed(pantries[j].name.key) + shortfall(result.chilled, j)
   }))
 
+  // How many cases each pantry gets is decided without looking at the items' balances.
+  claim result.chilled.portions == division.apportion(
+    stock.chilled.map(lot => lot.cases),
+    pantries.map(pantry => Taker { need: pantry.need, room: pantry.fridge_space }),
+    pantries.map(pantry => ledger.owed(pantry.name.key)),
+  )
+
+  claim result.dry.portions == division.apportion(
+    stock.dry.map(lot => lot.cases),
+    with_room_for(stock.dry, pantries),
+    result.chilled.portions.map(portion => portion.owed),
+  )
+
   // Rounding costs or gains a pantry less than a case of each kind.
   claim every j in 0..pantries.size {
     shortfall(result.chilled, j).abs() < one_case and shortfall(result.dry, j).abs() < one_case
@@ -211,8 +224,8 @@ pub fn plan(stock: Stock, pantries: [Pantry], ledger: Ledger) -> Plan {
 
   // Any pantry has room for all of the dry cases. This week's chilled rounding already counts.
   dry_lots: List<Int> = stock.dry.map(lot => lot.cases)
-  dry_cases = dry_lots.sum()
-  dry_takers = pantries.map(pantry => Taker { need: pantry.need, room: dry_cases })
+  spec dry_cases = dry_lots.sum()
+  dry_takers = with_room_for(stock.dry, pantries)
   dry = division.divide(
     dry_lots,
     dry_takers,
@@ -250,6 +263,39 @@ pub fn plan(stock: Stock, pantries: [Pantry], ledger: Ledger) -> Plan {
   credit_items(edit next_ledger, :chilled, stock.chilled, pantries, chilled)
   credit_items(edit next_ledger, :dry, stock.dry, pantries, dry)
   Plan { chilled, dry, next_ledger }
+}
+
+// Taking turns never changes how many chilled or dry cases a pantry gets, or its overall balance.
+pub proof fn item_balances_leave_totals_alone(
+  stock: Stock,
+  pantries: [Pantry],
+  one: Ledger,
+  other: Ledger,
+) {
+  require every key: Text { one.owed(key) == other.owed(key) }
+  claim if plan(stock, pantries, one) returns first {
+    if plan(stock, pantries, other) returns second {
+      first.chilled.portions == second.chilled.portions
+        and first.dry.portions == second.dry.portions
+        and every key: Text { first.next_ledger.owed(key) == second.next_ledger.owed(key) }
+    }
+  }
+
+  if plan(stock, pantries, one) returns first {
+    if plan(stock, pantries, other) returns second {
+      prove first.chilled.portions == second.chilled.portions
+        and first.dry.portions == second.dry.portions
+      prove every key: Text { first.next_ledger.owed(key) == second.next_ledger.owed(key) } by {
+        shortfalls_agree(key, pantries, first.chilled, second.chilled, pantries.size)
+        shortfalls_agree(key, pantries, first.dry, second.dry, pantries.size)
+      }
+    }
+  }
+}
+
+fn with_room_for(lots: [Lot], pantries: [Pantry]) -> List<Taker> {
+  all = lots.sum(lot => lot.cases)
+  pantries.map(pantry => Taker { need: pantry.need, room: all })
 }
 
 fn item_balances(

@@ -93,3 +93,16 @@ proof fn one_more_pantry(roster: [Text], pantries: [Pantry], kind: Division, j: 
 
   if roster.size > 0 { one_more_pantry(roster[1..], pantries, kind, j) }
 }
+
+proof fn shortfalls_agree(
+  key: Str,
+  pantries: [Pantry],
+  one: Division,
+  other: Division,
+  count: Int,
+) {
+  require 0 <= count, every j in 0..count { shortfall(one, j) == shortfall(other, j) }
+  claim shortfall_of(key, pantries, one, count) == shortfall_of(key, pantries, other, count)
+
+  if count > 0 { shortfalls_agree(key, pantries, one, other, count - 1) }
+}
