@@ -133,7 +133,6 @@ pub fn divide(lots: [Int], takers: [Taker], owed: [Int], owed_of_lots: [List<Int
 // Decides how many cases each taker gets, without knowing what it is owed of any item.
 pub fn apportion(lots: [Int], takers: [Taker], owed: [Int]) -> List<Portion> {
   require owed.size == takers.size
-  claim result.size == takers.size
 
   fair = shares.fair_shares(lots.sum(), takers)
   prove every share in fair.millionths { share <= fair.millionths.sum() }

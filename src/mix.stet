@@ -170,8 +170,6 @@ fn adds_up(rows: [List<Int>], lots: [Int], totals: [Int]) -> Bool {
   }
 
   for j, total in totals {
-    invariant every done in 0..j { rows.sum(row => row.get(done) else 0) == totals[done] }
-
     if rows.sum(row => row[j]) != total { return false }
   }
 

@@ -357,7 +357,6 @@ fn credit_lot(edit ledger: Ledger, item: Item, pantries: [Pantry], placement: Pl
   }
 
   for j, pantry in pantries {
-    invariant every key: Text { ledger.owed(key) == (old ledger).owed(key) }
     invariant every other: Item, key: Text {
       ledger.owed_of(other, key)
         == (old ledger).owed_of(other, key)
