@@ -1,8 +1,8 @@
 # Fair Share Case Allocator
 
 Divides a week's donated cases of food among pantries by need, within their refrigerator space. It
-prints who gets what, and writes a ledger of what each pantry gained or lost by rounding, so that
-later weeks make up for it.
+prints who gets what, and writes a ledger of what each pantry gained or lost by rounding, overall
+and of each item, so that later weeks make up for it.
 
 ## Running it
 Build it with `stet release -o out/fair-share`. Then, each week:
@@ -13,6 +13,14 @@ Build it with `stet release -o out/fair-share`. Then, each week:
 It prints a packing list for each pantry, any unplaced cases, and a table of shares and balances.
 In this example the Corner Shelf's share is 0.29 of a case, so it gets nothing in the first week,
 and a case of rice in the second.
+
+For picking stock, or to see why a pantry got none of something, add `--by-item`. The report then
+ends with a section for each item that has cases:
+
+    Milk (chilled): 4 cases, 2 unplaced
+    Pantry  Part  Sent  Owed before  Owed now
+    Oak     1.60     2         0.40      0.00
+    Elm     0.80     0        -0.40      0.40
 
 To redo a week after correcting a file, run the same command with `--replace`. Without that, `--out`
 won't overwrite a file that holds anything else, and it can never be one of the inputs.
@@ -29,6 +37,10 @@ All three are CSV in UTF-8, separated by commas, with headings. Other columns ar
 | Cases | `item,cases,chilled` | `chilled` is yes or no |
 | Pantries | `pantry,need,fridge_space` | `need` is any measure, such as households. `fridge_space` is in cases |
 | Ledger | `pantry,owed` | `owed` is in cases, and is negative if the pantry has had more than its share |
+
+**Item balances.** After `owed`, the ledger has a column for each item in which anyone's balance isn't
+0, headed like `dry: Rice` or `chilled: Milk`. A blank cell or a missing column means 0, so deleting a
+column forgets that item. A bad number or a repeated column is refused.
 
 **Apostrophes.** In the names of pantries and items, ', ‘ and ’ are the same character. Names are shown
 as typed, and all other punctuation tells them apart.
@@ -52,7 +64,16 @@ The chilled cases are divided first, and then the dry ones.
 2. Shares are rounded down. The leftover cases go, one each, to the pantries that would then be owed
    most, counting the ledger. A tie goes to the one that's listed first. A share that's already a
    whole number is never rounded up.
-3. Each pantry's cases are made up of the items in the proportions in which they were donated.
+3. A pantry's *part* of an item is the item's cases, times the cases of that storage that the pantry
+   is sent, divided by all that were donated of that storage. The unplaced cases have parts too.
+4. Parts are rounded down. Of all the ways to place the remaining cases that meet every total, it
+   takes the one where they're most owed, adding up what each pantry would otherwise be owed of that
+   item. An unplaced case counts 0, and a whole part is never rounded up. In a tie, the first-listed
+   pantry gets as much as it can of the first-listed item, then of the next, and so on down the
+   pantries.
+
+A week of 400 pantries and 200 items takes about a second or less. Far larger ones are slower,
+especially if many pantries tie: 50,000 with equal needs took about half a minute.
 
 ## What's proved
 **Of every week's plan** (src/week.stet), for any cases, pantries and ledger:
@@ -67,11 +88,18 @@ The chilled cases are divided first, and then the dry ones.
 - Nobody is rounded down so that a leftover case can go to a pantry that would be owed less, or
   would be owed the same and is listed later. That counts the ledger, and for a dry case, this
   week's chilled rounding too.
-- A pantry's part of each item is within one case of its proportional part, and so is the part
-  that's unplaced.
-- Each balance changes by exactly the pantry's shares less what it's sent, which is under one case
-  of each kind. Those changes add up to 0, and a pantry that's away keeps its balance.
+- Each pantry is sent its part of each item, rounded up or down, and a whole part exactly. The same
+  goes for the unplaced cases. No other such plan puts the leftovers where they're more owed.
+- Item balances never change how many chilled or dry cases a pantry gets, or its overall balance.
+- Each item balance changes by exactly the part, to the nearest millionth, less what's sent. So it
+  stays as it is while the pantry or the item is away.
+- Each overall balance changes by exactly the pantry's shares less what it's sent, which is under
+  one case of each kind. Those changes add up to 0, and a pantry that's away keeps its balance.
 - Working out the plan never goes on forever.
+
+The search that picks the items isn't itself proved. Its answer is checked on every run, and what's
+proved is that an answer that passes meets each item's and each pantry's total, rounds each part up
+or down, and is as good as any other. What's said above about the items sent rests on that check.
 
 **Over any number of weeks** (src/history.stet), however pantries join, miss weeks, come back or
 change their needs:
@@ -82,6 +110,7 @@ change their needs:
 
 That's the worst case. It starts from `--first-week`, and supposes that each week gets the last
 one's ledger unchanged. It doesn't cover a ledger whose balances were edited, or that lost a row.
+It's about all of a pantry's cases together, and no such limit is proved for a single item.
 
 **Of the command** (src/main.stet):
 
@@ -95,6 +124,9 @@ one's ledger unchanged. It doesn't cover a ledger whose balances were edited, or
 - The proofs stop at the text. Reading the files, deciding that two spellings are one name, laying
   out the report, and writing a ledger that reads back the same are tested. test/weeks.py checks the
   built program's lists, table and ledger against exact fractions, ties included.
+- That the search for the items always finds an answer that passes its check, and that ties between
+  such answers fall as described. It's compared with trying every choice, and in test/weeks.py with
+  the rule itself, along with the ledger's item columns and the sections of `--by-item`.
 - That totals rows and ditto marks are refused, that the style of an apostrophe makes no difference,
   that older ledgers still open, and that the report notes who's new to the ledger.
 - That valid files are accepted, and that the command then does put the new ledger's text in
@@ -104,8 +136,8 @@ one's ledger unchanged. It doesn't cover a ledger whose balances were edited, or
 - That an input is recognized under another name, such as a link, that any other file is only
   overwritten with `--replace`, and that running a week again changes nothing.
 - That a crash leaves a whole ledger or none, and that two runs at once don't interfere.
-- That a run is quick, and that its arithmetic fits at the largest numbers allowed.
+- That a run is quick (test/speed.py), and that its arithmetic fits at the largest numbers allowed.
 
 ## What's checked at run time
-Overflow, and indexes that are out of range. Either would stop the run rather than give a wrong
-plan, and the proofs don't rule out such a stop.
+A wrong choice of items, an overflow or an index that's out of range would stop the run rather than
+give a wrong plan, and the proofs don't rule out such a stop.
