@@ -1,14 +1,18 @@
 # Notes
 
 ## Open questions
-None.
+- What should happen when a pantry can't keep its reserved chilled cases cold on top of its share?
+  The ticket sends them regardless, which would break rule 1. For now the reserved ones get the space
+  first, and any that still don't fit are unplaced (see "Reserved cases"). The run could instead be
+  refused, or the share could go first, which would leave more food unplaced.
 
 ## Rules that must always hold
-1. No pantry is sent more chilled cases than it can keep cold.
+1. No pantry is sent more chilled cases than it can keep cold, shared and reserved together.
 2. Every case is accounted for exactly once: it goes to one pantry, or is reported as unplaced.
-3. No case is unplaced while a pantry that needs food could take it.
-4. A pantry gets its share by need, rounded up or down to a whole case, of the chilled cases and of
-   the dry ones. What a full refrigerator can't take is shared among the others, also by need.
+3. No case is unplaced while a pantry that needs food could take it. Only its own pantry can take a
+   reserved case.
+4. A pantry gets its share by need, rounded up or down to a whole case, of the shared chilled cases
+   and of the dry ones. What a full refrigerator can't take is shared among the others, also by need.
 5. A leftover case goes to the pantry that is owed most overall, of those whose share has a fraction,
    so a tiny pantry still gets its turn. A tie goes to the one that's listed first that week.
 6. The ledger records what each pantry gained or lost by rounding, and nothing else. No balance is
@@ -24,12 +28,30 @@ None.
     a column headed like an item's that's repeated or holds a bad number.
 12. Taking turns at items never changes how many chilled or dry cases a pantry gets, or its overall
     balance.
-13. Each pantry gets its part of each item, rounded up or down, and no other such plan puts the
+13. Each pantry gets its part of each shared item, rounded up or down, and no other such plan puts the
     leftovers where they're more owed. The unplaced cases have parts too, and count as owed 0. Of
     plans that tie, the first-listed pantry gets the most of the first-listed item, then of the next
     item, and so on down the pantries.
 14. An item balance changes only by the part, to the nearest millionth, less what's sent. None is
     forgotten, however long the pantry or the item is away.
+15. A reserved case is never sent to another pantry.
+16. No reserved case is counted in a balance, overall or of an item.
+17. A week with no reserved rows gets the same plan and ledger as before there were any.
+
+## Reserved cases
+- A row of the cases whose `reserved_for` names a pantry goes to it, on top of its share. With a blank
+  cell, or no such column, the row is shared. The limit of a trillion cases counts all rows.
+- A name that isn't among this week's pantries, or whose need is 0, is a mistake in the cases, even on
+  a row of 0 cases. It's reported once the cases and the pantries have no other mistake.
+- Rows with the same item, storage and pantry are added together, with the first one's place and
+  spelling, even if that one has 0 cases. They have no say in the order or spelling of shared items.
+- They end the pantry's packing list, chilled and then dry, each in the order of their rows. They count
+  in its heading and the line of totals, but not in the table of shares or in `--by-item`.
+- Reserved chilled cases take refrigerator space first, in the order of their lines. Any that don't
+  fit end the unplaced list, as in `Milk (chilled, reserved for Elm)`.
+- If the shared chilled cases, divided as usual, all fit in the space that's left, that plan stands.
+  Otherwise they're divided as if every pantry had only that much space. The table's `Fridge space`
+  is always the number in the pantries' file.
 
 ## Other rules
 - A need of 0 means closed. Such a pantry gets nothing, even if chilled cases are then unplaced.
@@ -43,8 +65,8 @@ None.
   It's saved as the cases last spelled it. Any other column, even a bare `dry:`, is ignored.
 - An item's balances needn't add up to 0, since the unplaced cases have none and each part is rounded
   to a millionth. The report's notes concern `owed` alone.
-- `--by-item` ends the report, after any notes, with a section for each item that has cases. It shows
-  each part as the ledger counts it, to a millionth, and then rounded to hundredths.
+- `--by-item` ends the report, after any notes, with a section for each item that has shared cases. It
+  shows each part as the ledger counts it, to a millionth, and then rounded to hundredths.
 - Names and headings match whatever their case, the spaces around them, the kind and number of
   spaces between their words, and any invisible characters. A cell that shows nothing is blank.
 - A pantry that's listed twice, in the pantries or in the ledger, is refused. But ledger rows whose
@@ -53,10 +75,11 @@ None.
   pantry that isn't listed. If it would only do that to an item's balance, just that is kept apart.
 - A totals row's name may have a space before its colon. If the row has too few or too many cells,
   that's the mistake that's reported.
-- Rows for the same item and the same storage are added together.
+- Shared rows for the same item and the same storage are added together.
 - Headings may be in any order, with a space for the underscore. Only those that are used have to be
   unique. Blank rows are skipped, even above the headings, and any other has a cell for each heading.
-- `chilled` also takes y, n, true and false. A blank cell in any of the named columns is refused.
+- `chilled` also takes y, n, true and false. A blank cell in any of the named columns is refused,
+  except in `reserved_for`.
 - A need or a balance has at most 6 decimal places. Every number, the total of the cases and the
   total of the needs may be up to a trillion, which keeps the arithmetic exact. A balance that was
   edited to almost a trillion can grow past it, by rounding or as rows are added together. It's then
