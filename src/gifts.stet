@@ -8,6 +8,13 @@ pub data Gift { item: Name, storage: Storage, cases: Size, pantry: Name, line: I
 // `to` is the pantry's position in this week's list.
 pub data Delivery { gift: Gift, to: Int, sent: Int, unplaced: Int }
 
+// How many reserved chilled cases pantry j is sent.
+pub spec fn chilled_to(deliveries: [Delivery], j: Int) -> Int {
+  deliveries.sum(delivery => {
+    if delivery.to == j and delivery.gift.storage is :chilled { delivery.sent } else { 0 }
+  })
+}
+
 // Returns what becomes of each gift, and the refrigerator space that each pantry then has left.
 // Chilled gifts take the space in their order, and what doesn't fit is unplaced.
 pub fn deliver(gifts: [Gift], pantries: [Pantry]) -> (List<Delivery>, List<Size>) {

@@ -3,6 +3,7 @@ import ./division {
   Division, Placement, accounts_for, has_parts, mixes_evenly, sent_to, takes_turns,
 }
 import ./drift
+import ./gifts { Delivery, Gift, chilled_to }
 import ./ledger { Item, Ledger, Name, Storage }
 import ./rounding
 import ./shares { Taker, Weight, one_case }
@@ -10,12 +11,14 @@ import ./shares { Taker, Weight, one_case }
 part history, proofs/week
 
 pub data Lot { item: Name, cases: Size }
-pub data Stock { chilled: List<Lot>, dry: List<Lot> }
+
+// `chilled` and `dry` are the cases that are shared.
+pub data Stock { chilled: List<Lot>, dry: List<Lot>, gifts: List<Gift> = [] }
 
 // `need` is in millionths, and `fridge_space` in cases.
 pub data Pantry { name: Name, need: Weight, fridge_space: Size }
 
-pub data Plan { chilled: Division, dry: Division, next_ledger: Ledger }
+pub data Plan { chilled: Division, dry: Division, deliveries: List<Delivery>, next_ledger: Ledger }
 
 pub spec fn are_listed_once(pantries: [Pantry]) -> Bool {
   every i, pantry in pantries {
@@ -105,7 +108,9 @@ pub fn plan(stock: Stock, pantries: [Pantry], ledger: Ledger) -> Plan {
   claim terminates
 
   // No pantry is sent more chilled cases than it can keep cold.
-  claim every j, pantry in pantries { sent_to(result.chilled.placements, j) <= pantry.fridge_space }
+  claim every j, pantry in pantries {
+    sent_to(result.chilled.placements, j) + chilled_to(result.deliveries, j) <= pantry.fridge_space
+  }
 
   // Every case is accounted for exactly once.
   claim accounts_for(result.chilled.placements, stock.chilled.map(lot => lot.cases), pantries.size)
@@ -149,7 +154,8 @@ pub fn plan(stock: Stock, pantries: [Pantry], ledger: Ledger) -> Plan {
   // No case is unplaced while a pantry that needs food could take it.
   claim every j, pantry in pantries {
     if pantry.need > 0 and result.chilled.placements.any(placement => placement.unplaced > 0) {
-      sent_to(result.chilled.placements, j) == pantry.fridge_space
+      sent_to(result.chilled.placements, j) + chilled_to(result.deliveries, j)
+        == pantry.fridge_space
     }
   }
 
@@ -160,10 +166,13 @@ pub fn plan(stock: Stock, pantries: [Pantry], ledger: Ledger) -> Plan {
   // Shares follow need. Refrigerator space limits the chilled ones, and has no say in the dry ones.
   spec all_dry = stock.dry.sum(lot => lot.cases)
   spec all_need = pantries.sum(pantry => pantry.need)
-  claim is_shared_by_need(result.chilled, stock.chilled, pantries.map(pantry => Taker {
-    need: pantry.need,
-    room: pantry.fridge_space,
-  }))
+  spec cold_room = with_cold_room(
+    stock.chilled,
+    pantries,
+    gifts.deliver(stock.gifts, pantries).1,
+    pantries.map(pantry => ledger.owed(pantry.name.key)),
+  )
+  claim is_shared_by_need(result.chilled, stock.chilled, cold_room)
 
   claim every j, pantry in pantries {
     if all_need > 0 {
@@ -187,7 +196,7 @@ pub fn plan(stock: Stock, pantries: [Pantry], ledger: Ledger) -> Plan {
   // How many cases each pantry gets is decided without looking at the items' balances.
   claim result.chilled.portions == division.apportion(
     stock.chilled.map(lot => lot.cases),
-    pantries.map(pantry => Taker { need: pantry.need, room: pantry.fridge_space }),
+    cold_room,
     pantries.map(pantry => ledger.owed(pantry.name.key)),
   )
 
@@ -214,10 +223,11 @@ pub fn plan(stock: Stock, pantries: [Pantry], ledger: Ledger) -> Plan {
         + shortfall_of(key, pantries, result.dry, pantries.size)
   }
 
+  (deliveries, space_left) = gifts.deliver(stock.gifts, pantries)
   owed = pantries.map(pantry => ledger.owed(pantry.name.key))
   chilled = division.divide(
     stock.chilled.map(lot => lot.cases),
-    pantries.map(pantry => Taker { need: pantry.need, room: pantry.fridge_space }),
+    with_cold_room(stock.chilled, pantries, space_left, owed),
     owed,
     item_balances(ledger, :chilled, stock.chilled, pantries),
   )
@@ -262,7 +272,7 @@ pub fn plan(stock: Stock, pantries: [Pantry], ledger: Ledger) -> Plan {
 
   credit_items(edit next_ledger, :chilled, stock.chilled, pantries, chilled)
   credit_items(edit next_ledger, :dry, stock.dry, pantries, dry)
-  Plan { chilled, dry, next_ledger }
+  Plan { chilled, dry, deliveries, next_ledger }
 }
 
 // Taking turns never changes how many chilled or dry cases a pantry gets, or its overall balance.
@@ -291,6 +301,21 @@ pub proof fn item_balances_leave_totals_alone(
       }
     }
   }
+}
+
+// Gifts have no say in the dividing, unless a refrigerator would then be sent too much. In that
+// case the shared cases are divided within the space that the gifts leave.
+fn with_cold_room(lots: [Lot], pantries: [Pantry], space_left: [Size], owed: [Int]) -> List<Taker> {
+  usual = pantries.map(pantry => Taker { need: pantry.need, room: pantry.fridge_space })
+  reduced =
+    List.filled_by(pantries.size, j => Taker { need: pantries[j].need, room: space_left[j] })
+  if reduced == usual { return usual }
+
+  for j, portion in division.apportion(lots.map(lot => lot.cases), usual, owed) {
+    if portion.cases > space_left[j] { return reduced }
+  }
+
+  usual
 }
 
 fn with_room_for(lots: [Lot], pantries: [Pantry]) -> List<Taker> {

@@ -208,3 +208,57 @@ test "item balances never change a pantry's cases or its overall balance" (
     and first.dry.portions == second.dry.portions
   expect first.next_ledger.accounts == second.next_ledger.accounts
 }
+
+fn milk_for(name: Str, cases: Size) -> Gift {
+  Gift { item: Name("Milk"), storage: :chilled, cases, pantry: Name(name), line: 2 }
+}
+
+test "a share gives way to a chilled gift if there isn't room for both, and earns nothing" {
+  stock = Stock { ..stock_of(6, 0), gifts: [milk_for("b", 2)] }
+  week = plan(stock, [pantry("a", 1, 9), pantry("b", 1, 3)], Ledger())
+  expect week.deliveries[0].sent == 2 and week.chilled.placements[0].sent == [5, 1]
+  expect week.next_ledger.owed("b") == 0
+}
+
+test "a gift that just fits beside a share that's rounded down leaves the balance alone" {
+  stock = Stock { ..stock_of(4, 0), gifts: [milk_for("b", 1)] }
+  week = plan(stock, [pantry("a", 2, 9), pantry("b", 1, 2)], Ledger())
+  expect week.deliveries[0].sent == 1 and week.chilled.placements[0].sent == [3, 1]
+  expect week.next_ledger.owed("b") == 333_333
+}
+
+test "a leftover that a gift leaves no room for goes to another pantry" {
+  stock = Stock { ..stock_of(1, 0), gifts: [milk_for("a", 1)] }
+  week = plan(stock, [pantry("a", 9, 1), pantry("b", 1, 1)], Ledger())
+  expect week.deliveries[0].sent == 1 and week.chilled.placements[0].sent == [0, 1]
+}
+
+type Few = Int where 0 <= it <= 5
+
+test "gifts never overfill a refrigerator, and change nothing else if they fit" (
+  chilled: Small,
+  dry: Small,
+  drawn: [(Few, Small, i32); 3],
+  given: List<(u8, Storage, Few)>,
+) {
+  pantries = List.filled_by(3, j => pantry("{j}", drawn[j].0 + 1, drawn[j].1))
+  var ledger = Ledger()
+  for j, listed in pantries { ledger.credit(listed.name, drawn[j].2) }
+
+  shared = stock_of(chilled, dry)
+  reserved = given.map(((to, storage, cases)) => Gift { ..milk_for("{to % 3}", cases), storage })
+  usual = plan(shared, pantries, ledger)
+  week = plan(Stock { ..shared, gifts: reserved }, pantries, ledger)
+  var all_fit = true
+  for j, listed in pantries {
+    own = week.deliveries.filter(one => one.to == j and one.gift.storage is :chilled)
+    cold = week.chilled.placements[0].sent[j] + own.sum(one => one.sent)
+    is_any_left = week.chilled.placements[0].unplaced > 0 or own.any(one => one.unplaced > 0)
+    expect cold == listed.fridge_space or cold < listed.fridge_space and not is_any_left
+    if usual.chilled.placements[0].sent[j] + own.sum(one => one.gift.cases) > listed.fridge_space {
+      all_fit = false
+    }
+  }
+
+  if all_fit { expect Plan { ..week, deliveries: [] } == usual }
+}
