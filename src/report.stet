@@ -2,6 +2,7 @@
 import printf
 import unicode
 import ./division { Division, Placement }
+import ./gifts { Delivery }
 import ./ledger { Item, Ledger, Storage }
 import ./sheet { Millionths }
 import ./week { Lot, Pantry, Plan, Stock }
@@ -14,28 +15,33 @@ pub fn write(
   is_first_week: Bool,
   by_item: Bool,
 ) -> Text {
+  (gifts_sent, gifts_left) = gift_lines(plan.deliveries, pantries)
   var sections = List<Text>()
   for j, pantry in pantries {
-    sections.push(packing_list(pantry.name.text, stock, plan, placement => placement.sent[j]))
+    sections.push(
+      packing_list(pantry.name.text, stock, plan, gifts_sent[j], placement => placement.sent[j])
+    )
   }
 
-  chilled_left = unplaced(plan.chilled)
-  dry_left = unplaced(plan.dry)
-  if chilled_left + dry_left > 0 {
+  all_left = unplaced(plan.chilled) + unplaced(plan.dry) + plan.deliveries.sum(one => one.unplaced)
+  if all_left > 0 {
     reason = if pantries.any(pantry => pantry.need > 0) {
       "no refrigerator space"
     } else {
       "no pantry has a need"
     }
 
-    sections.push(packing_list("UNPLACED ({reason})", stock, plan, placement => placement.unplaced))
+    sections.push(
+      packing_list("UNPLACED ({reason})", stock, plan, gifts_left, placement => placement.unplaced)
+    )
   }
 
   if not pantries.is_empty() { sections.push(shares_table(pantries, ledger, plan)) }
-  donated = stock.chilled.sum(lot => lot.cases) + stock.dry.sum(lot => lot.cases)
-  sections.push(
-    "{cases(donated)} donated: {sent(plan.chilled) + sent(plan.dry)} sent, {chilled_left + dry_left} unplaced.\n"
-  )
+  donated = stock.chilled.sum(lot => lot.cases)
+    + stock.dry.sum(lot => lot.cases)
+    + stock.gifts.sum(gift => gift.cases)
+  all_sent = sent(plan.chilled) + sent(plan.dry) + plan.deliveries.sum(one => one.sent)
+  sections.push("{cases(donated)} donated: {all_sent} sent, {all_left} unplaced.\n")
 
   notes = ledger_notes(pantries, ledger)
   if not is_first_week and not notes.is_empty() {
@@ -86,12 +92,49 @@ fn cases(count: Int) -> Text {
   if count == 1 { "1 case" } else { "{count} cases" }
 }
 
-// `part` says how many of a lot's cases belong on this list.
-fn packing_list(title: Str, stock: Stock, plan: Plan, part: fn(Placement) -> Int) -> Text {
+data GiftLine { count: Int, label: Text }
+
+// Returns the lines that end each pantry's list, and those that end the unplaced one.
+fn gift_lines(
+  deliveries: [Delivery],
+  pantries: [Pantry],
+) -> (List<List<GiftLine>>, List<GiftLine>) {
+  var by_pantry = List.filled(pantries.size, List<GiftLine>()), left = List<GiftLine>()
+  for storage in [Storage.chilled, Storage.dry] {
+    for delivery in deliveries {
+      if delivery.gift.storage != storage { continue }
+      item = printf.replace_control_chars(delivery.gift.item.text)
+      note = if storage is :chilled { "chilled, reserved" } else { "reserved" }
+      if delivery.sent > 0 {
+        by_pantry[delivery.to].push(GiftLine { count: delivery.sent, label: "{item} ({note})" })
+      }
+
+      if delivery.unplaced > 0 {
+        pantry = printf.replace_control_chars(pantries[delivery.to].name.text)
+        left.push(GiftLine { count: delivery.unplaced, label: "{item} ({note} for {pantry})" })
+      }
+    }
+  }
+
+  (by_pantry, left)
+}
+
+// `part` says how many of a shared lot's cases belong on this list.
+fn packing_list(
+  title: Str,
+  stock: Stock,
+  plan: Plan,
+  reserved: [GiftLine],
+  part: fn(Placement) -> Int,
+) -> Text {
   chilled = plan.chilled.placements.map(part)
   dry = plan.dry.placements.map(part)
-  heading = "{printf.replace_control_chars(title)}: {cases(chilled.sum() + dry.sum())}\n"
-  heading + item_lines(stock.chilled, chilled, :chilled) + item_lines(stock.dry, dry, :dry)
+  total = chilled.sum() + dry.sum() + reserved.sum(line => line.count)
+  heading = "{printf.replace_control_chars(title)}: {cases(total)}\n"
+  heading
+    + item_lines(stock.chilled, chilled, :chilled)
+    + item_lines(stock.dry, dry, :dry)
+    + reserved.map(line => list_line(line.count, line.label)).join("")
 }
 
 fn label(lot: Lot, storage: Storage) -> Text {
@@ -103,11 +146,13 @@ fn item_lines(lots: [Lot], counts: [Int], storage: Storage) -> Text {
   var lines = ""
   for i, lot in lots {
     if counts[i] == 0 { continue }
-    lines.add("  {"{counts[i]}".pad_start(4)}  {label(lot, storage)}\n")
+    lines.add(list_line(counts[i], label(lot, storage)))
   }
 
   lines
 }
+
+fn list_line(count: Int, what: Str) -> Text { "  {"{count}".pad_start(4)}  {what}\n" }
 
 fn shares_table(pantries: [Pantry], ledger: Ledger, plan: Plan) -> Text {
   var rows: List<List<Text>> = [

@@ -1,4 +1,6 @@
+import ./gifts { Gift }
 import ./inputs
+import ./ledger { Name }
 import ./ledger_file
 
 fn report_of(
@@ -89,4 +91,61 @@ test "the items come after the notes, and have a row for a pantry that's closed"
     Ash           0.00     0         0.00      0.00
 
     """
+}
+
+// Reports a first week with these shared cases, and these gifts for the first pantry.
+fn report_with_gifts(case_rows: Str, pantry_rows: Str, given: [(Text, Size, Storage)]) -> Text {
+  pantries = inputs.read_pantries("pantry,need,fridge_space\n{pantry_rows}")
+  var stock = inputs.read_stock("item,cases,chilled\n{case_rows}")
+  for (item, count, storage) in given {
+    stock.gifts.push(Gift {
+      item: Name(item),
+      storage,
+      cases: count,
+      pantry: pantries[0].name,
+      line: 2,
+    })
+  }
+
+  plan = week.plan(stock, pantries, Ledger())
+  write(stock, pantries, Ledger(), plan, is_first_week: true, by_item: false)
+}
+
+test "gifts end their pantry's list, and those that don't fit end the unplaced one" {
+  report = report_with_gifts("Juice,3,yes\nRice,2,no", "Elm,1,3\nOak,1,2", [
+    ("Soup", 5, :dry),
+    ("Tea", 0, :dry),
+    ("Milk", 2, :chilled),
+    ("Eggs", 3, :chilled),
+    ("Cream", 1, :chilled),
+  ])
+  expect report == """
+    Elm: 9 cases
+         1  Rice
+         2  Milk (chilled, reserved)
+         1  Eggs (chilled, reserved)
+         5  Soup (reserved)
+
+    Oak: 3 cases
+         2  Juice (chilled)
+         1  Rice
+
+    UNPLACED (no refrigerator space): 4 cases
+         1  Juice (chilled)
+         2  Eggs (chilled, reserved for Elm)
+         1  Cream (chilled, reserved for Elm)
+
+                  Fridge  Chilled  Chilled    Dry   Dry    Owed  Owed
+    Pantry  Need   space    share     sent  share  sent  before   now
+    Elm        1       3     0.00        0   1.00     1    0.00  0.00
+    Oak        1       2     2.00        2   1.00     1    0.00  0.00
+
+    16 cases donated: 12 sent, 4 unplaced.
+
+    """
+}
+
+test "a name on a gift's line can't add a line or control the terminal" {
+  report = report_with_gifts("", "Oak\u{1b}[2J,1,1", [("Milk\n9 Tea", 2, :chilled)])
+  expect not report.contains("\u{1b}") and not report.contains("\n9")
 }
