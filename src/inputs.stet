@@ -1,26 +1,60 @@
 // Reads the week's two files: the donated cases and the pantries.
-import ./ledger { Name }
+import ./gifts { Gift }
+import ./ledger { Item, Name, Storage }
 import ./shares { Weight }
 import ./sheet { Millionths, Mistake, Row }
 import ./week { Lot, Pantry, Stock }
 
-// Rows for the same item and the same storage, as from two donors, are added together.
+// Rows for the same item and the same storage, as from two donors, are added together if both are
+// shared, or both are reserved for the same pantry.
 pub fn read_stock(text: Str) -> Stock {
   var chilled = Map<Text, Lot>(), dry = Map<Text, Lot>(), total = 0
-  sheet.for_each_row(text, ["item", "cases", "chilled"], dittos: :refuse, row => {
-    item = read_name(row, "item")
-    cases = sheet.count(row, "cases")
-    total += cases
-    if total > sheet.largest {
-      fail Mistake { line: row.line, message: "the cases add up to more than a trillion" }
-    }
+  var reserved = Map<(Text, Item), Gift>()
+  sheet.for_each_row(
+    text,
+    ["item", "cases", "chilled"],
+    optional: ["reserved_for"],
+    dittos: :refuse,
+    row => {
+      item = read_name(row, "item")
+      cases = sheet.count(row, "cases")
+      total += cases
+      if total > sheet.largest {
+        fail Mistake { line: row.line, message: "the cases add up to more than a trillion" }
+      }
 
-    edit lots = if is_chilled(row) { chilled } else { dry }
-    edit lot = lots.get_or_insert(item.key, Lot { item, cases: 0 })
-    lot.cases += cases
-  })
+      storage: Storage = if is_chilled(row) { :chilled } else { :dry }
+      pantry = Name(sheet.cell(row, "reserved_for"))
+      if pantry.key.is_empty() {
+        edit lots = if storage is :chilled { chilled } else { dry }
+        edit lot = lots.get_or_insert(item.key, Lot { item, cases: 0 })
+        lot.cases += cases
+      } else {
+        key = (pantry.key, Item { storage, key: item.key })
+        edit gift =
+          reserved.get_or_insert(key, Gift { item, storage, cases: 0, pantry, line: row.line })
+        gift.cases += cases
+      }
+    },
+  )
 
-  Stock { chilled: chilled.values(), dry: dry.values() }
+  Stock { chilled: chilled.values(), dry: dry.values(), gifts: reserved.values() }
+}
+
+// Finds the first row of the cases that's reserved for a pantry that can't be sent anything.
+pub fn check_gifts(stock: Stock, pantries: [Pantry]) {
+  needs = Map.of(pantries, pantry => (pantry.name.key, pantry.need))
+  for gift in stock.gifts {
+    need = needs.get(gift.pantry.key) else fail bad_gift(gift, "isn't among this week's pantries")
+    if need == 0 { fail bad_gift(gift, "has a need of 0") }
+  }
+}
+
+fn bad_gift(gift: Gift, reason: Str) -> Mistake {
+  Mistake {
+    line: gift.line,
+    message: "this is reserved for \"{gift.pantry.text}\", which {reason}",
+  }
 }
 
 // Read this before the row's other cells, which a totals row may leave blank.

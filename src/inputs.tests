@@ -63,3 +63,42 @@ test "an item's rows are added together across apostrophes, and shown as first t
   expect read_stock("item,cases,chilled\nCampbell’s,3,no\nCampbell's,4,no\nCampbell‘s,1,no\n").dry
     == [Lot { item: Name("Campbell’s"), cases: 8 }]
 }
+
+const with_reserved = "item,cases,chilled,reserved_for"
+
+test "a row whose reserved_for shows nothing is shared" {
+  expect read_stock("{with_reserved}\nRice,4,no,{each("", " ", "\u{a0}", "\u{200b}")}\n")
+    == read_stock("item,cases,chilled\nRice,4,no\n")
+}
+
+test "a reserved row of 0 cases still gives its place and spelling" {
+  stock = read_stock("{with_reserved}\nTEA,0,no,Elm\nRice,1,no,Elm\ntea,2,no,elm\n")
+  expect stock.gifts.map(gift => "{gift.cases} {gift.item.text}") == ["2 TEA", "1 Rice"]
+}
+
+test "the limit on cases counts the reserved ones" {
+  (first, second) = (each("", "Elm"), each("", "Elm", "Oak"))
+  expect read_stock(
+    "{with_reserved}\na,1000000000000,no,{first}\na,1,no,{second}\n"
+  ) fails Mistake { line: 3, message: "the cases add up to more than a trillion" }
+}
+
+test "reserved_for can't be repeated, and isn't asked for if it's missing" {
+  expect read_stock("{with_reserved},Reserved For\nRice,1,no,Elm,Oak\n") fails Mistake {
+    line: 1,
+    message: "there's more than one column called reserved_for",
+  }
+
+  message = "there's no column called chilled; expected the headings item,cases,chilled"
+  expect read_stock("item,cases\n") fails Mistake { line: 1, message }
+}
+
+test "the first row that's reserved for no pantry is the one reported" {
+  stock =
+    read_stock("{with_reserved}\nTea,1,no,Oak\n\nRice,0,no,Pine\nMilk,1,yes,Fir\nRice,1,no,PINE\n")
+  message = "this is reserved for \"Pine\", which isn't among this week's pantries"
+  expect check_gifts(stock, read_pantries("pantry,need,fridge_space\nOak,1,0\n")) fails Mistake {
+    line: 4,
+    message,
+  }
+}

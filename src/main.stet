@@ -36,15 +36,17 @@ data Failure { exit_code: u8, message: Text }
 
 fn refused(take message: Text) -> Failure { Failure { exit_code: 2, message } }
 
+fn mistake_in(file: cli.File, mistake: Mistake) -> Failure {
+  Failure { exit_code: 1, message: "{file.path()}, line {mistake.line}: {mistake.message}" }
+}
+
 fn load<T: Owned>(file: cli.File, parse: fn(Str) -> T fails Mistake) -> T {
   text = io.read_text(file.path()) catch e {
     hint = if e.reason is :not_utf8 { "; save it as \"CSV UTF-8\"" } else { "" }
     fail refused("{e.unquoted()}{hint}")
   }
 
-  parse(text) catch mistake {
-    fail Failure { exit_code: 1, message: "{file.path()}, line {mistake.line}: {mistake.message}" }
-  }
+  parse(text) catch mistake { fail mistake_in(file, mistake) }
 }
 
 // If last week's ledger were overwritten, running the command again would count this week twice.
@@ -133,6 +135,7 @@ fn run(options: Options) {
 
   stock = load(options.cases, inputs.read_stock)
   pantries = load(options.pantries, inputs.read_pantries)
+  inputs.check_gifts(stock, pantries) catch mistake { fail mistake_in(options.cases, mistake) }
   ledger = if options.ledger is some(file) { load(file, ledger_file.read) } else { Ledger() }
 
   check_is_not_output(options.cases, options.out)

@@ -30,11 +30,18 @@ pub fn Row.decode<T: csv.Csv + Owned>(self, options: csv.RecordOptions) -> T {
 pub type Dittos = refuse | allow
 
 // Passes on each row below the headings that isn't blank. Headings may be in any order and any
-// case, with spaces for underscores, and columns that aren't asked for are ignored.
-pub fn for_each_row(text: Str, columns: [Str], dittos: Dittos, handle: fn(Row) fails Mistake) {
+// case, with spaces for underscores, and columns that aren't asked for are ignored. If an
+// `optional` column isn't there, its cells are blank.
+pub fn for_each_row(
+  text: Str,
+  columns: [Str],
+  optional: [Str] = [],
+  dittos: Dittos,
+  handle: fn(Row) fails Mistake,
+) {
   var reader = csv.reader(text, ',')
   headings = next_headings(edit reader, dittos)
-  positions = headings.positions_of(columns)
+  positions = headings.positions_of(columns, optional)
   while next_filled_row(edit reader, dittos) {
     // An unquoted comma, as in 1,200, would move the later cells under the wrong headings.
     if reader.row.size != headings.keys.size {
@@ -42,6 +49,7 @@ pub fn for_each_row(text: Str, columns: [Str], dittos: Dittos, handle: fn(Row) f
     }
 
     var cells = Map<Text, Text>()
+    for column in optional { cells[column] = "" }
     for column, at in positions { cells[column] = unicode.trim(reader.row[at]) }
     handle(Row { line: reader.line, cells, typed: reader.row })
   }
@@ -91,10 +99,11 @@ fn Headings.new(cells: [Text], line: Int) -> Headings {
   Headings { typed: cells, keys: cells.map(heading => key_of(heading).replace(" ", "_")), line }
 }
 
-fn Headings.positions_of(self, columns: [Str]) -> Map<Text, Int> {
+fn Headings.positions_of(self, columns: [Str], optional: [Str]) -> Map<Text, Int> {
   var positions = Map<Text, Int>()
-  for column in columns {
+  for column in columns + optional {
     positions[column] = @keys.find_where(key => key == column) else {
+      if optional.has(column) { continue }
       message = "there's no column called {column}; expected the headings {columns.join(",")}"
       fail Mistake { line: @line, message }
     }
