@@ -45,3 +45,10 @@ for name, cases, need in [
 headings = ["pantry,owed", *(f"dry: item{i}" for i in range(200))]
 write("last.csv", headings, [[f"p{j}", 0, *(i * j / 1000 for i in range(200))] for j in range(400)])
 run("rivals", "--ledger", "last.csv")
+
+# Every pantry has a gift of every item too, and the chilled ones leave too little room for its share.
+write("pantries.csv", ["pantry,need,fridge_space"], [[f"p{j}", j + 1, 150] for j in range(400)])
+names = ["", *(f"p{j}" for j in range(400))]
+rows = [[f"item{i}", 1 if name else 300, i % 2 == 0, name] for i in range(200) for name in names]
+write("cases.csv", ["item,cases,chilled,reserved_for"], rows)
+run("gifts", "--first-week")

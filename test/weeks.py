@@ -30,10 +30,14 @@ def read_item_balances(path):
     }
 
 
-def run(lots, pantries, is_first):
-    """Returns each printed list as {item: cases}, the numbers in each row of the table, the lines of
-    the items' sections, and the new ledger, which it keeps for next time."""
-    write_csv("cases.csv", "item,cases,chilled", lots)
+def run(lots, gifts, pantries, is_first):
+    """Returns each printed list's shared cases as {item: cases}, the reserved lines that end it, the
+    numbers in each row of the table, the lines of the items' sections, and the new ledger, which it
+    keeps for next time."""
+    if gifts:
+        write_csv("cases.csv", "item,cases,chilled,reserved_for", gifts + [[*lot, ""] for lot in lots])
+    else:
+        write_csv("cases.csv", "item,cases,chilled", lots)
     write_csv("pantries.csv", "pantry,need,fridge_space", pantries)
     start = ["--first-week"] if is_first else ["--ledger", "last.csv"]
     command = [os.environ["PROGRAM"], "cases.csv", "pantries.csv", *start, "--out", "next.csv"]
@@ -41,7 +45,7 @@ def run(lots, pantries, is_first):
     os.replace("next.csv", "last.csv")
 
     lists, table, by_item = {"UNPLACED": Counter()}, {}, []
-    is_past_totals = False
+    reserved, is_past_totals = {"UNPLACED": []}, False
     for section in report.split("\n\n"):
         heading, *lines = section.splitlines()
         if is_past_totals:
@@ -49,17 +53,19 @@ def run(lots, pantries, is_first):
         elif " donated: " in heading:
             is_past_totals = True
         elif heading.endswith((" case", " cases")):
-            items = Counter({line.split()[1]: int(line.split()[0]) for line in lines})
-            assert sum(items.values()) == int(heading.split()[-2])
-            lists[heading.split()[0].rstrip(":")] = items
+            name, shared = heading.split()[0].rstrip(":"), sum("reserved" not in line for line in lines)
+            lists[name] = Counter({line.split()[1]: int(line.split()[0]) for line in lines[:shared]})
+            reserved[name] = [(int(line.split()[0]), line.split(maxsplit=1)[1]) for line in lines[shared:]]
+            assert sum(lists[name].values()) + sum(cases for cases, _ in reserved[name]) == int(heading.split()[-2])
         elif heading.split()[0] == "Fridge":
             table = {name: list(map(Fraction, cells)) for name, *cells in map(str.split, lines[1:])}
 
-    donated, unplaced = sum(cases for _, cases, _ in lots), sum(lists["UNPLACED"].values())
+    donated = sum(row[1] for row in lots + gifts)
+    unplaced = sum(lists["UNPLACED"].values()) + sum(cases for cases, _ in reserved["UNPLACED"])
     assert f" donated: {donated - unplaced} sent, {unplaced} unplaced.\n" in report
     with open("last.csv") as file:
         ledger = {row["pantry"]: Fraction(row["owed"]) for row in csv.DictReader(file)}
-    return lists, table, by_item, ledger
+    return lists, reserved, table, by_item, ledger
 
 
 def exact_shares(cases, needs, rooms):
@@ -89,7 +95,42 @@ def rounded(amounts, owed):
     return wholes
 
 
-def check_exactly(lots, pantries, before, lists, table, after):
+def to_millionths(shares):
+    millionths = rounded({name: share / MILLIONTH for name, share in shares.items()}, {})
+    return {name: count * MILLIONTH for name, count in millionths.items()}
+
+
+def check_gifts(gifts, pantries, reserved):
+    """Checks the reserved lines, and returns the refrigerator space that each pantry has left."""
+    merged = Counter()
+    for item, cases, chilled, name in gifts:
+        merged[item, chilled, name] += cases
+    left = {name: space for name, _, space in pantries}
+    lines = {name: [] for name in [*left, "UNPLACED"]}
+    for (item, chilled, name), cases in merged.items():
+        if chilled == "yes":
+            kept = min(cases, left[name])
+            left[name] -= kept
+            lines[name].append((kept, f"{item} (chilled, reserved)"))
+            lines["UNPLACED"].append((cases - kept, f"{item} (chilled, reserved for {name})"))
+    for (item, chilled, name), cases in merged.items():
+        if chilled == "no":
+            lines[name].append((cases, f"{item} (reserved)"))
+
+    assert reserved == {name: [line for line in lines[name] if line[0]] for name in lines}
+    return left
+
+
+def space_for_sharing(lots, pantries, before, left):
+    """The usual plan stands if it fits in the space that the gifts leave."""
+    needs = {name: need for name, need, _ in pantries}
+    spaces = {name: space for name, _, space in pantries}
+    total = sum(cases for _, cases, chilled in lots if chilled == "yes")
+    usual = rounded(to_millionths(exact_shares(total, needs, spaces)), before or {})
+    return spaces if all(usual[name] <= left[name] for name in usual) else left
+
+
+def check_exactly(lots, pantries, spaces, before, lists, table, after):
     """Keeps shares to a millionth, as NOTES.md says, which leaves one right answer even in a tie."""
     owed = dict(before or {})
     needs = {name: need for name, need, _ in pantries}
@@ -97,10 +138,8 @@ def check_exactly(lots, pantries, before, lists, table, after):
     for kind in ["yes", "no"]:
         stock = {item: cases for item, cases, chilled in lots if chilled == kind}
         total = sum(stock.values())
-        rooms = {name: space if kind == "yes" else total for name, _, space in pantries}
-        exact = exact_shares(total, needs, rooms)
-        millionths = rounded({name: share / MILLIONTH for name, share in exact.items()}, {})
-        shares = {name: count * MILLIONTH for name, count in millionths.items()}
+        rooms = spaces if kind == "yes" else dict.fromkeys(needs, total)
+        shares = to_millionths(exact_shares(total, needs, rooms))
         for name, sent in rounded(shares, owed).items():
             assert sum(lists[name][item] for item in stock) == sent, (name, lots, pantries, before)
             owed[name] = owed.get(name, 0) + shares[name] - sent
@@ -173,12 +212,14 @@ def check_items(lots, pantries, before, lists, by_item, after):
         assert all(column[name] == owed[heading][name] for name in {*column, *owed[heading]})
 
 
-def check_week(lots, pantries, before):
+def check_week(lots, pantries, before, gifts=[]):
     """Runs one week on the ledger `before`, or none in the first week, and returns the new one."""
     items_before = {} if before is None else read_item_balances("last.csv")
-    lists, table, by_item, after = run(lots, pantries, before is None)
+    lists, reserved, table, by_item, after = run(lots, gifts, pantries, before is None)
+    left = check_gifts(gifts, pantries, reserved)
+    spaces = space_for_sharing(lots, pantries, before, left)
     check_items(lots, pantries, items_before, lists, by_item, read_item_balances("last.csv"))
-    check_exactly(lots, pantries, before, lists, table, after)
+    check_exactly(lots, pantries, spaces, before, lists, table, after)
     owed = dict(before or {})
     needs = {name: need for name, need, _ in pantries}
     for item, cases, _ in lots:
@@ -187,11 +228,12 @@ def check_week(lots, pantries, before):
     for kind in ["yes", "no"]:
         stock = {item: cases for item, cases, chilled in lots if chilled == kind}
         total = sum(stock.values())
-        rooms = {name: space if kind == "yes" else total for name, _, space in pantries}
+        rooms = spaces if kind == "yes" else dict.fromkeys(needs, total)
         winners, losers = [], []
         for name, share in exact_shares(total, needs, rooms).items():
             sent = sum(lists[name][item] for item in stock)
             assert sent <= rooms[name] and abs(sent - share) < 1
+            assert kind == "no" or sent <= left[name]
             assert all(abs(lists[name][item] * total - stock[item] * sent) <= total for item in stock)
             owed[name] = owed.get(name, 0) + share - sent
             if sent - share >= MILLIONTH:
@@ -256,6 +298,15 @@ for week in range(170):
     assert abs(ledger.get("tiny", 0)) < 1
 assert (visits, turns) == (80, 4)
 
+# Six years with gifts, often of an item that's also shared, and often more than can be kept cold.
+ledger = None
+for _ in range(312):
+    names = rng.sample("ABCDE", rng.randint(1, 5))
+    pantries = [[name, rng.choice([1, 2, 7]), rng.randint(0, 9)] for name in names] + [["F", 0, 9]]
+    gifts = [[*rng.choice(random_lots(3, 3)), rng.choice(names)] for _ in range(rng.randint(1, 8))]
+    ledger = check_week(random_lots(rng.randint(0, 4), 7), pantries, ledger, gifts)
+    check_balances_are_small(ledger)
+
 # The largest numbers that are accepted.
 trillion = 10**12
 for kind in ["yes", "no"]:
@@ -270,3 +321,7 @@ for kind in ["yes", "no"]:
     rows = [["A", trillion, most, f"-{most}"], ["B", -trillion, f"-{most}", most]]
     write_csv("last.csv", f"pantry,owed,{storage}: most,{storage}: few", rows)
     check_week(lots, pantries, ledger)
+
+    # The same, with most of the cases reserved, for pantries that have room and one that hasn't.
+    gifts = [["most", trillion // 4, kind, name] for name in "ABC"]
+    check_week([["most", trillion // 4, kind]], pantries, None, gifts)
