@@ -15,17 +15,52 @@ pub spec fn chilled_to(deliveries: [Delivery], j: Int) -> Int {
   })
 }
 
+// The pantry that the gift names, which has a need, is sent each case that isn't unplaced.
+pub spec fn is_delivery_of(delivery: Delivery, gift: Gift, pantries: [Pantry]) -> Bool {
+  delivery.gift == gift
+    and pantries.get(delivery.to) is some(pantry)
+    and pantry.name.key == gift.pantry.key
+    and pantry.need > 0
+    and 0 <= delivery.sent <= gift.cases
+    and delivery.sent + delivery.unplaced == gift.cases
+}
+
 // Returns what becomes of each gift, and the refrigerator space that each pantry then has left.
 // Chilled gifts take the space in their order, and what doesn't fit is unplaced.
 pub fn deliver(gifts: [Gift], pantries: [Pantry]) -> (List<Delivery>, List<Size>) {
+  claim result.0.size == gifts.size and result.1.size == pantries.size
+  claim every i, delivery in result.0 { is_delivery_of(delivery, gifts[i], pantries) }
+  claim every j, pantry in pantries { result.1[j] == pantry.fridge_space - chilled_to(result.0, j) }
+  claim every delivery in result.0 {
+    if delivery.unplaced > 0 {
+      delivery.gift.storage is :chilled and result.1.get(delivery.to) == 0
+    }
+  }
+
   var positions = Map<Text, Int>()
   for j, pantry in pantries {
+    invariant every key, at in positions {
+      pantries.get(at) is some(listed) and listed.name.key == key and listed.need > 0
+    }
+
     if pantry.need > 0 { positions[pantry.name.key] = j }
   }
 
   var deliveries = List<Delivery>()
   var space_left: List<Size> = pantries.map(pantry => pantry.fridge_space)
-  for gift in gifts {
+  for done, gift in gifts {
+    invariant deliveries.size == done and space_left.size == pantries.size
+    invariant every i, delivery in deliveries { is_delivery_of(delivery, gifts[i], pantries) }
+    invariant every j, pantry in pantries {
+      space_left[j] == pantry.fridge_space - chilled_to(deliveries, j)
+    }
+
+    invariant every delivery in deliveries {
+      if delivery.unplaced > 0 {
+        delivery.gift.storage is :chilled and space_left.get(delivery.to) == 0
+      }
+    }
+
     to = positions.get(gift.pantry.key) else panic("each gift is for a pantry that has a need")
     var sent = gift.cases
     if gift.storage is :chilled {

@@ -43,6 +43,12 @@ pub fn read_stock(text: Str) -> Stock {
 
 // Finds the first row of the cases that's reserved for a pantry that can't be sent anything.
 pub fn check_gifts(stock: Stock, pantries: [Pantry]) {
+  claim if succeeds {
+    every gift in stock.gifts {
+      any pantry in pantries { pantry.name.key == gift.pantry.key and pantry.need > 0 }
+    }
+  }
+
   needs = Map.of(pantries, pantry => (pantry.name.key, pantry.need))
   for gift in stock.gifts {
     need = needs.get(gift.pantry.key) else fail bad_gift(gift, "isn't among this week's pantries")

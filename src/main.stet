@@ -114,6 +114,9 @@ fn run(options: Options) {
       }
   }
 
+  // A row that's reserved for no open pantry stops the run before there's a plan.
+  claim before week.plan(stock, pantries, _) { inputs.check_gifts(stock, pantries) returned _ }
+
   // What's saved is that plan's ledger, and what's printed is its report.
   claim before ledger_file.write(written) {
     last week.plan returned plan and identical(written, plan.next_ledger)

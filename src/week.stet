@@ -116,6 +116,20 @@ pub fn plan(stock: Stock, pantries: [Pantry], ledger: Ledger) -> Plan {
   claim accounts_for(result.chilled.placements, stock.chilled.map(lot => lot.cases), pantries.size)
   claim accounts_for(result.dry.placements, stock.dry.map(lot => lot.cases), pantries.size)
 
+  // A reserved case goes to the pantry that it was given for. It's only unplaced if it's chilled,
+  // and reserved cases alone fill that pantry's refrigerator.
+  claim result.deliveries.size == stock.gifts.size
+  claim every i, delivery in result.deliveries {
+    gifts.is_delivery_of(delivery, stock.gifts[i], pantries)
+  }
+
+  claim every delivery in result.deliveries {
+    if delivery.unplaced > 0 {
+      delivery.gift.storage is :chilled
+        and pantries.get(delivery.to)?.fridge_space == chilled_to(result.deliveries, delivery.to)
+    }
+  }
+
   // The totals for the report's table agree with the packing lists.
   claim result.chilled.portions.size == pantries.size and result.dry.portions.size == pantries.size
   claim every j in 0..pantries.size {
@@ -166,6 +180,7 @@ pub fn plan(stock: Stock, pantries: [Pantry], ledger: Ledger) -> Plan {
   // Shares follow need. Refrigerator space limits the chilled ones, and has no say in the dry ones.
   spec all_dry = stock.dry.sum(lot => lot.cases)
   spec all_need = pantries.sum(pantry => pantry.need)
+  spec all_space = pantries.map(pantry => Taker { need: pantry.need, room: pantry.fridge_space })
   spec cold_room = with_cold_room(
     stock.chilled,
     pantries,
@@ -177,6 +192,23 @@ pub fn plan(stock: Stock, pantries: [Pantry], ledger: Ledger) -> Plan {
   claim every j, pantry in pantries {
     if all_need > 0 {
       (result.dry.portions[j].share * all_need - all_dry * pantry.need * one_case).abs() < all_need
+    }
+  }
+
+  // Chilled shares may use all the space, unless they then wouldn't fit beside the reserved cases.
+  spec usual = division.apportion(
+    stock.chilled.map(lot => lot.cases),
+    all_space,
+    pantries.map(pantry => ledger.owed(pantry.name.key)),
+  )
+  claim if every j, pantry in pantries {
+    usual[j].cases + chilled_to(result.deliveries, j) <= pantry.fridge_space
+  } {
+    cold_room == all_space
+  } else {
+    cold_room.size == pantries.size and every j, pantry in pantries {
+      cold_room[j].need == pantry.need
+        and cold_room[j].room == pantry.fridge_space - chilled_to(result.deliveries, j)
     }
   }
 
@@ -206,6 +238,21 @@ pub fn plan(stock: Stock, pantries: [Pantry], ledger: Ledger) -> Plan {
     result.chilled.portions.map(portion => portion.owed),
   )
 
+  // Nothing else about the reserved cases has a say in the shared ones.
+  claim result.chilled == division.divide(
+    stock.chilled.map(lot => lot.cases),
+    cold_room,
+    pantries.map(pantry => ledger.owed(pantry.name.key)),
+    item_balances(ledger, :chilled, stock.chilled, pantries),
+  )
+
+  claim result.dry == division.divide(
+    stock.dry.map(lot => lot.cases),
+    with_room_for(stock.dry, pantries),
+    result.chilled.portions.map(portion => portion.owed),
+    item_balances(ledger, :dry, stock.dry, pantries),
+  )
+
   // Rounding costs or gains a pantry less than a case of each kind.
   claim every j in 0..pantries.size {
     shortfall(result.chilled, j).abs() < one_case and shortfall(result.dry, j).abs() < one_case
@@ -231,6 +278,8 @@ pub fn plan(stock: Stock, pantries: [Pantry], ledger: Ledger) -> Plan {
     owed,
     item_balances(ledger, :chilled, stock.chilled, pantries),
   )
+
+  prove every j, portion in chilled.portions { portion.cases <= space_left[j] }
 
   // Any pantry has room for all of the dry cases. This week's chilled rounding already counts.
   dry_lots: List<Int> = stock.dry.map(lot => lot.cases)
@@ -303,9 +352,39 @@ pub proof fn item_balances_leave_totals_alone(
   }
 }
 
+// If the reserved cases fit beside the shared ones, those are divided as if there were none, and
+// every balance is the same too.
+pub proof fn gifts_that_fit_change_nothing(stock: Stock, pantries: [Pantry], ledger: Ledger) {
+  claim if plan(Stock { ..stock, gifts: [] }, pantries, ledger) returns usual {
+    if plan(stock, pantries, ledger) returns week {
+      if every j, pantry in pantries {
+        usual.chilled.portions[j].cases + chilled_to(week.deliveries, j) <= pantry.fridge_space
+      } {
+        week.chilled == usual.chilled
+          and week.dry == usual.dry
+          and (every key: Text { week.next_ledger.owed(key) == usual.next_ledger.owed(key) })
+          and every item: Item, key: Text {
+            week.next_ledger.owed_of(item, key) == usual.next_ledger.owed_of(item, key)
+          }
+      }
+    }
+  }
+}
+
 // Gifts have no say in the dividing, unless a refrigerator would then be sent too much. In that
 // case the shared cases are divided within the space that the gifts leave.
 fn with_cold_room(lots: [Lot], pantries: [Pantry], space_left: [Size], owed: [Int]) -> List<Taker> {
+  require space_left.size == pantries.size, owed.size == pantries.size
+  spec with_all_space =
+    pantries.map(pantry => Taker { need: pantry.need, room: pantry.fridge_space })
+  spec without_gifts = division.apportion(lots.map(lot => lot.cases), with_all_space, owed)
+  claim result.size == pantries.size and every j, taker in result { taker.need == pantries[j].need }
+  claim if every j, portion in without_gifts { portion.cases <= space_left[j] } {
+    result == with_all_space
+  } else {
+    every j, taker in result { taker.room == space_left[j] }
+  }
+
   usual = pantries.map(pantry => Taker { need: pantry.need, room: pantry.fridge_space })
   reduced =
     List.filled_by(pantries.size, j => Taker { need: pantries[j].need, room: space_left[j] })
