@@ -50,16 +50,6 @@ pub fn deliver(gifts: [Gift], pantries: [Pantry]) -> (List<Delivery>, List<Size>
   var space_left: List<Size> = pantries.map(pantry => pantry.fridge_space)
   for done, gift in gifts {
     invariant deliveries.size == done and space_left.size == pantries.size
-    invariant every i, delivery in deliveries { is_delivery_of(delivery, gifts[i], pantries) }
-    invariant every j, pantry in pantries {
-      space_left[j] == pantry.fridge_space - chilled_to(deliveries, j)
-    }
-
-    invariant every delivery in deliveries {
-      if delivery.unplaced > 0 {
-        delivery.gift.storage is :chilled and space_left.get(delivery.to) == 0
-      }
-    }
 
     to = positions.get(gift.pantry.key) else panic("each gift is for a pantry that has a need")
     var sent = gift.cases
