@@ -15,7 +15,7 @@ In this example the Corner Shelf's share is 0.29 of a case, so it gets nothing i
 and a case of rice in the second.
 
 For picking stock, or to see why a pantry got none of something, add `--by-item`. The report then
-ends with a section for each item that has cases:
+ends with a section for each item that has shared cases:
 
     Milk (chilled): 4 cases, 2 unplaced
     Pantry  Part  Sent  Owed before  Owed now
@@ -34,9 +34,23 @@ All three are CSV in UTF-8, separated by commas, with headings. Other columns ar
 
 | File | Columns | |
 |-|-|-|
-| Cases | `item,cases,chilled` | `chilled` is yes or no |
+| Cases | `item,cases,chilled` | `chilled` is yes or no. There may also be a column `reserved_for` |
 | Pantries | `pantry,need,fridge_space` | `need` is any measure, such as households. `fridge_space` is in cases |
 | Ledger | `pantry,owed` | `owed` is in cases, and is negative if the pantry has had more than its share |
+
+**Reserved cases.** If a donor gave cases for one pantry, put its name in `reserved_for`. They go to
+it on top of its share, and end its packing list. A row whose cell is blank is shared. A name that
+isn't among this week's pantries, or whose need is 0, is refused.
+
+    Elm: 7 cases
+         2  Rice
+         1  Milk (chilled, reserved)
+         4  Rice (reserved)
+
+They count in the heading and the line of totals. The table of shares, `--by-item` and the ledger
+cover the shared cases alone. Reserved chilled cases need refrigerator space like any others, so
+don't subtract them from `fridge_space`. They get that space first, and any that don't fit are listed
+as unplaced, with the pantry's name.
 
 **Item balances.** After `owed`, the ledger has a column for each item in which anyone's balance isn't
 0, headed like `dry: Rice` or `chilled: Milk`. A blank cell or a missing column means 0, so deleting a
@@ -57,7 +71,9 @@ as in `" same`, looks just like the start of an address, and can still swallow r
 real note that begins with a comma or a line break, and spans lines, has to be retyped.
 
 ## How it divides
-The chilled cases are divided first, and then the dry ones.
+This is about the shared cases. The chilled ones are divided first, and then the dry ones. Reserved
+cases have no say, unless a refrigerator would then be sent too much. In such a week, each pantry's
+space counts as what its reserved cases leave.
 
 1. Each pantry's share is in proportion to its need. What one can't keep cold is shared among the
    others in the same way, and is unplaced if they're all full. Missing it earns no credit.
@@ -78,10 +94,19 @@ especially if many pantries tie: 50,000 with equal needs took about half a minut
 ## What's proved
 **Of every week's plan** (src/week.stet), for any cases, pantries and ledger:
 
-- No pantry is sent more chilled cases than it has space for, and one with a need of 0 gets nothing.
+- No pantry is sent more chilled cases than it has space for, shared and reserved together, and one
+  with a need of 0 gets nothing.
+- Each reserved case goes to the pantry that it was given for, or is unplaced. It's only unplaced if
+  it's chilled, and reserved cases alone fill that pantry's refrigerator.
+- If the reserved cases fit beside the usual plan, the shared cases and every balance are just what
+  they'd be without them. Otherwise all that they change is the space for the chilled shares.
+- Working out the plan never goes on forever.
+
+**Of the shared cases** in that plan:
+
 - Each item's cases add up exactly to those that are sent and those that are unplaced.
 - A chilled case is only unplaced if every pantry with a need is full, and a dry one only if no
-  pantry has a need.
+  pantry has a need. Reserved cases count toward being full.
 - A pantry's dry share is in proportion to its need. Chilled shares give every pantry the same
   amount for its need, or its space if that's less. Both are right to a millionth of a case, and the
   pantry is sent each of them rounded up or down.
@@ -95,7 +120,6 @@ especially if many pantries tie: 50,000 with equal needs took about half a minut
   stays as it is while the pantry or the item is away.
 - Each overall balance changes by exactly the pantry's shares less what it's sent, which is under
   one case of each kind. Those changes add up to 0, and a pantry that's away keeps its balance.
-- Working out the plan never goes on forever.
 
 The search that picks the items isn't itself proved. Its answer is checked on every run, and what's
 proved is that an answer that passes meets each item's and each pantry's total, rounds each part up
@@ -104,19 +128,20 @@ or down, and is as good as any other. What's said above about the items sent res
 **Over any number of weeks** (src/history.stet), however pantries join, miss weeks, come back or
 change their needs:
 
-- If n pantries have taken part, all that one has been sent is within (n - 1) / 2 cases of the total
-  of its shares. So among five pantries, a tiny one has had a case by the time that its shares add
-  up to more than two.
+- If n pantries have taken part, the shared cases that one has been sent are within (n - 1) / 2 cases
+  of the total of its shares. So among five pantries, a tiny one has had a case by the time that its
+  shares add up to more than two.
 
 That's the worst case. It starts from `--first-week`, and supposes that each week gets the last
 one's ledger unchanged. It doesn't cover a ledger whose balances were edited, or that lost a row.
-It's about all of a pantry's cases together, and no such limit is proved for a single item.
+It's about all of a pantry's shared cases together, and no such limit is proved for a single item.
 
 **Of the command** (src/main.stet):
 
 - It makes at most one plan, from the cases, pantries and ledger as they were read from the files
   that you named, and a list of pantries that's been read has no name twice. The report and the new
   ledger's text come from that plan.
+- It makes no plan if a reserved row, as it was read, names no listed pantry that has a need.
 - It saves nothing but `--out`, once, after finding that this isn't one of the inputs.
 - A plan is only printed after its ledger has been saved.
 
@@ -127,6 +152,9 @@ It's about all of a pantry's cases together, and no such limit is proved for a s
 - That the search for the items always finds an answer that passes its check, and that ties between
   such answers fall as described. It's compared with trying every choice, and in test/weeks.py with
   the rule itself, along with the ledger's item columns and the sections of `--by-item`.
+- Which rows are reserved, how they're added together and listed, and which of a pantry's chilled
+  gifts are the unplaced ones if they don't all fit. test/weeks.py checks those too. That a week
+  with no reserved rows is planned as it was before there were any rests on the older tests.
 - That totals rows and ditto marks are refused, that the style of an apostrophe makes no difference,
   that older ledgers still open, and that the report notes who's new to the ledger.
 - That valid files are accepted, and that the command then does put the new ledger's text in
