@@ -98,8 +98,9 @@ especially if many pantries tie: 50,000 with equal needs took about half a minut
   with a need of 0 gets nothing.
 - Each reserved case goes to the pantry that it was given for, or is unplaced. It's only unplaced if
   it's chilled, and reserved cases alone fill that pantry's refrigerator.
-- If the reserved cases fit beside the usual plan, the shared cases and every balance are just what
-  they'd be without them. Otherwise all that they change is the space for the chilled shares.
+- Reserved cases change no share or balance, as long as each refrigerator can hold them as well as
+  what it would be sent anyway. If one can't, the chilled cases are shared within the space that
+  reserved cases leave. That can also change the balances, and who gets a leftover dry case.
 - Working out the plan never goes on forever.
 
 **Of the shared cases** in that plan:
@@ -107,11 +108,10 @@ especially if many pantries tie: 50,000 with equal needs took about half a minut
 - Each item's cases add up exactly to those that are sent and those that are unplaced.
 - A chilled case is only unplaced if every pantry with a need is full, and a dry one only if no
   pantry has a need. Reserved cases count toward being full.
-- A pantry's dry share is in proportion to its need. Chilled shares give every pantry the same
-  amount for its need, or its space if that's less. Both are right to a millionth of a case, and the
-  pantry is sent each of them rounded up or down.
-- Nobody is rounded down so that a leftover case can go to a pantry that would be owed less, or
-  would be owed the same and is listed later. That counts the ledger, and for a dry case, this
+- Shares are in proportion to need, to a millionth of a case, except that a chilled share stops at
+  the pantry's space. A pantry is sent its chilled share and its dry share, each rounded up or down.
+- Of the pantries whose share has a fraction, the leftover cases go to those that would otherwise be
+  owed most, and in a tie to the first listed. That counts the ledger, and for a dry case, this
   week's chilled rounding too.
 - Each pantry is sent its part of each item, rounded up or down, and a whole part exactly. The same
   goes for the unplaced cases. No other such plan puts the leftovers where they're more owed.
@@ -134,16 +134,19 @@ change their needs:
 
 That's the worst case. It starts from `--first-week`, and supposes that each week gets the last
 one's ledger unchanged. It doesn't cover a ledger whose balances were edited, or that lost a row.
-It's about all of a pantry's shared cases together, and no such limit is proved for a single item.
+
+The limit is on a pantry's chilled and dry cases added together. There's none for either kind alone,
+or for a single item. So a small pantry can get all of its turns as dry food, and never any milk,
+even though it has refrigerator space.
 
 **Of the command** (src/main.stet):
 
 - It makes at most one plan, from the cases, pantries and ledger as they were read from the files
   that you named, and a list of pantries that's been read has no name twice. The report and the new
   ledger's text come from that plan.
-- It makes no plan if a reserved row, as it was read, names no listed pantry that has a need.
+- It makes no plan if cases are reserved for a pantry that isn't listed, or whose need is 0.
 - It saves nothing but `--out`, once, after finding that this isn't one of the inputs.
-- A plan is only printed after its ledger has been saved.
+- A plan is only printed after saving `--out` has succeeded.
 
 ## What's only tested
 - The proofs stop at the text. Reading the files, deciding that two spellings are one name, laying
@@ -153,8 +156,9 @@ It's about all of a pantry's shared cases together, and no such limit is proved 
   such answers fall as described. It's compared with trying every choice, and in test/weeks.py with
   the rule itself, along with the ledger's item columns and the sections of `--by-item`.
 - Which rows are reserved, how they're added together and listed, and which of a pantry's chilled
-  gifts are the unplaced ones if they don't all fit. test/weeks.py checks those too. That a week
-  with no reserved rows is planned as it was before there were any rests on the older tests.
+  gifts are the unplaced ones if they don't all fit. test/weeks.py checks those too. A column with
+  another heading, such as `Reserved`, is ignored, so its rows are shared with no warning.
+- That a week with no reserved rows is planned just as it was before they were allowed.
 - That totals rows and ditto marks are refused, that the style of an apostrophe makes no difference,
   that older ledgers still open, and that the report notes who's new to the ledger.
 - That valid files are accepted, and that the command then does put the new ledger's text in
