@@ -734,3 +734,12 @@ test "cases can't be reserved for a pantry that's closed" with scenarios {
     "cases, line 3: this is reserved for \"Birch\", which has a need of 0",
   )
 }
+
+test "a slip in the heading reserved_for doesn't give a gift away" with scenarios {
+  heading = each("Reserved", "reserved-for", "Reserved-For")
+  expect_mistake(
+    "item,cases,chilled,{heading}\nRice,6,no,Elm\n",
+    "pantry,need,fridge_space\nOak,2,9\nElm,1,9\n",
+    "cases, line 1: the heading \"{heading}\" looks like reserved_for; call it reserved_for or rename it",
+  )
+}
