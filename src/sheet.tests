@@ -354,3 +354,22 @@ test "just the names of totals are refused, however they're typed, and the ledge
     }
   }
 }
+
+test "a gift is never shared out under a heading that begins as reserved_for does" (
+  spelling: Spelling,
+  drawn: Text,
+  clutter: Clutter,
+) {
+  if spelling.begins_with_line_break() { return }
+  for ending in ["", "e", "ed", "ed-for", "edfor", "ed for", "ed for whom", "ation", "e{drawn}"] {
+    heading = spelling.of("Reserv{ending.replace("\"", "")}")
+    lines = clutter.added_to("item,cases,chilled,HERE\nRice,6,no,Elm")
+    stock = inputs.read_stock(lines.join("\n").replace("HERE", heading)) catch mistake {
+      expect ending != "ed for" and lines[mistake.line - 1].contains("HERE")
+      expect mistake.message.contains(heading)
+      continue
+    }
+
+    expect stock.dry.is_empty() and stock.gifts.map(gift => gift.pantry.text) == ["Elm"]
+  }
+}
