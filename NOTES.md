@@ -41,6 +41,8 @@
 ## Reserved cases
 - A row of the cases whose `reserved_for` names a pantry goes to it, on top of its share. With a blank
   cell, or no such column, the row is shared. The limit of a trillion cases counts all rows.
+- A slip for the heading `reserved_for` is refused even if its column is blank or there are no rows.
+  If a column that's needed is missing too, that's the mistake that's reported.
 - A name that isn't among this week's pantries, or whose need is 0, is a mistake in the cases, even on
   a row of 0 cases. It's reported once the cases and the pantries have no other mistake.
 - Rows with the same item, storage and pantry are added together, with the first one's place and

@@ -52,6 +52,10 @@ cover the shared cases alone. Reserved chilled cases need refrigerator space lik
 don't subtract them from `fridge_space`. They get that space first, and any that don't fit are listed
 as unplaced, with the pantry's name.
 
+If the cases have no `reserved_for` column, any heading that begins with `reserv`, such as `Reserved`
+or `reserved-for`, is refused as a likely slip. The limit is that a heading such as `Earmarked` is
+still ignored, so its rows are shared with no warning.
+
 **Item balances.** After `owed`, the ledger has a column for each item in which anyone's balance isn't
 0, headed like `dry: Rice` or `chilled: Milk`. A blank cell or a missing column means 0, so deleting a
 column forgets that item. A bad number or a repeated column is refused.
@@ -156,8 +160,8 @@ even though it has refrigerator space.
   such answers fall as described. It's compared with trying every choice, and in test/weeks.py with
   the rule itself, along with the ledger's item columns and the sections of `--by-item`.
 - Which rows are reserved, how they're added together and listed, and which of a pantry's chilled
-  gifts are the unplaced ones if they don't all fit. test/weeks.py checks those too. A column with
-  another heading, such as `Reserved`, is ignored, so its rows are shared with no warning.
+  gifts are the unplaced ones if they don't all fit. test/weeks.py checks those too.
+- That a heading that looks like a slip for `reserved_for` is refused.
 - That a week with no reserved rows is planned just as it was before they were allowed.
 - That totals rows and ditto marks are refused, that the style of an apostrophe makes no difference,
   that older ledgers still open, and that the report notes who's new to the ledger.

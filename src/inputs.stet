@@ -8,35 +8,37 @@ import ./week { Lot, Pantry, Stock }
 // Rows for the same item and the same storage, as from two donors, are added together if both are
 // shared, or both are reserved for the same pantry.
 pub fn read_stock(text: Str) -> Stock {
+  columns: [Str] = ["item", "cases", "chilled"]
+  headings = sheet.read_headings(text, dittos: :refuse)
+
+  // If another column is missing, that's the mistake to report, as this may be the wrong file.
+  if columns.all(column => headings.has(column)) {
+    headings.check_for_slip("reserved_for", stem: "reserv")
+  }
+
   var chilled = Map<Text, Lot>(), dry = Map<Text, Lot>(), total = 0
   var reserved = Map<(Text, Item), Gift>()
-  sheet.for_each_row(
-    text,
-    ["item", "cases", "chilled"],
-    optional: ["reserved_for"],
-    dittos: :refuse,
-    row => {
-      item = read_name(row, "item")
-      cases = sheet.count(row, "cases")
-      total += cases
-      if total > sheet.largest {
-        fail Mistake { line: row.line, message: "the cases add up to more than a trillion" }
-      }
+  sheet.for_each_row(text, columns, optional: ["reserved_for"], dittos: :refuse, row => {
+    item = read_name(row, "item")
+    cases = sheet.count(row, "cases")
+    total += cases
+    if total > sheet.largest {
+      fail Mistake { line: row.line, message: "the cases add up to more than a trillion" }
+    }
 
-      storage: Storage = if is_chilled(row) { :chilled } else { :dry }
-      pantry = Name(sheet.cell(row, "reserved_for"))
-      if pantry.key.is_empty() {
-        edit lots = if storage is :chilled { chilled } else { dry }
-        edit lot = lots.get_or_insert(item.key, Lot { item, cases: 0 })
-        lot.cases += cases
-      } else {
-        key = (pantry.key, Item { storage, key: item.key })
-        edit gift =
-          reserved.get_or_insert(key, Gift { item, storage, cases: 0, pantry, line: row.line })
-        gift.cases += cases
-      }
-    },
-  )
+    storage: Storage = if is_chilled(row) { :chilled } else { :dry }
+    pantry = Name(sheet.cell(row, "reserved_for"))
+    if pantry.key.is_empty() {
+      edit lots = if storage is :chilled { chilled } else { dry }
+      edit lot = lots.get_or_insert(item.key, Lot { item, cases: 0 })
+      lot.cases += cases
+    } else {
+      key = (pantry.key, Item { storage, key: item.key })
+      edit gift =
+        reserved.get_or_insert(key, Gift { item, storage, cases: 0, pantry, line: row.line })
+      gift.cases += cases
+    }
+  })
 
   Stock { chilled: chilled.values(), dry: dry.values(), gifts: reserved.values() }
 }

@@ -102,3 +102,17 @@ test "the first row that's reserved for no pantry is the one reported" {
     message,
   }
 }
+
+test "a slip for reserved_for is refused even with no rows, but after a missing column" {
+  expect read_stock("\nitem,cases,chilled,Reserved\n") fails Mistake { line: 2, .. }
+  message = "there's no column called chilled; expected the headings item,cases,chilled"
+  expect read_stock("item,cases,Reserved\n") fails Mistake { line: 1, message }
+}
+
+test "other headings are still ignored, and so is any beside reserved_for or among the pantries" {
+  plain = read_stock("item,cases,chilled\nRice,6,no\n")
+  other = each("Earmarked", "Preservatives", "Reser", "Not reserved")
+  expect read_stock("item,cases,chilled,{other}\nRice,6,no,Elm\n") == plain
+  expect read_stock("Reserved by,{with_reserved}\nAnn,Rice,6,no,\n") == plain
+  expect read_pantries("pantry,need,fridge_space,Reserved\nOak,1,2,yes\n").size == 1
+}

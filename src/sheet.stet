@@ -114,6 +114,16 @@ fn Headings.positions_of(self, columns: [Str], optional: [Str]) -> Map<Text, Int
   positions
 }
 
+pub fn Headings.has(self, column: Str) -> Bool { @keys.any(key => key == column) }
+
+// Refuses a heading that begins with `stem`, and so may be a slip for a column that's missing.
+pub fn Headings.check_for_slip(self, column: Str, stem: Str) {
+  if @has(column) { return }
+  at = @keys.find_where(key => key.starts_with(stem)) else return
+  message = "the heading \"{@typed[at]}\" looks like {column}; call it {column} or rename it"
+  fail Mistake { line: @line, message }
+}
+
 pub fn Headings.repeated(self, column: Str) -> Mistake {
   Mistake { line: @line, message: "there's more than one column called {column}" }
 }
