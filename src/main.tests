@@ -743,3 +743,14 @@ test "a slip in the heading reserved_for doesn't give a gift away" with scenario
     "cases, line 1: the heading \"{heading}\" looks like reserved_for; call it reserved_for or rename it",
   )
 }
+
+test "a ditto mark that a spreadsheet saved isn't handed out as an item" with scenarios {
+  cases = "item,cases,chilled\nRice,6,no\n\"\"\"\",4,no\nBeans,3,no\n\"\"\"\",5,no\n"
+  pantries = "pantry,need,fridge_space\nOak,2,9\nElm,1,9\n"
+  expect_mistake(cases, pantries, "cases, line 3: {ditto_message}")
+}
+
+test "a ditto mark that a spreadsheet saved doesn't give a pantry a second share" with scenarios {
+  pantries = "pantry,need,fridge_space\nOak,2,1\n\"\"\"\",2,1\n"
+  expect_mistake("item,cases,chilled\nMilk,2,yes\n", pantries, "pantries, line 3: {ditto_message}")
+}
