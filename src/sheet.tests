@@ -373,3 +373,38 @@ test "a gift is never shared out under a heading that begins as reserved_for doe
     expect stock.dry.is_empty() and stock.gifts.map(gift => gift.pantry.text) == ["Elm"]
   }
 }
+
+table Mark   | text: Str {
+  straight   | "\"\""
+  opening    | "“"
+  closing    | "”"
+  apostrophe | "'"
+  left       | "‘"
+  right      | "’"
+  ditto      | "\u{3003}"
+}
+
+test "just the names that have only ditto marks are refused, and the ledger keeps them all" (
+  file: Weekly,
+  first: Mark,
+  others: List<(Padding, Invisible, Mark)>,
+) {
+  more = others.map(((padding, invisible, mark)) => "{padding.text}{invisible.text}{mark.text}")
+  marks = first.text + more.join("")
+  rest = if file is :cases { "7,no" } else { "7,2" }
+  for name in [marks, " {marks}\u{200b} "] {
+    // A row with one ditto mark often has more, or blanks.
+    for cells in [rest, ",", "\u{3003},\u{3003}"] {
+      expect file.mistake_in("{file.plain}\n,\"{name}\",,{cells},")
+        == Mistake { line: 5, message: ditto_message }
+    }
+
+    ledger = ledger_file.read("pantry,owed\n\"{name}\",0.5\n")
+    expect ledger.accounts.values().map(account => account.owed) == [500_000]
+    expect ledger_file.read(ledger_file.write(ledger)) == ledger
+  }
+
+  for name in ["12{marks} pizza", "{marks}n{marks}", "{marks}."] {
+    expect file.mistake_in("{file.plain}\n\"{marks}\",\"{name}\",,{rest},\"{marks}\"") is none
+  }
+}
