@@ -22,7 +22,8 @@
    where n is the number of pantries that have ever taken part.
 9. In the cases and the pantries, a quoted cell that spans lines is refused if its text begins,
    spaces aside, with a comma or a line break. That catches a ditto mark that's alone in its cell,
-   but not one with more after it, as in `" same`.
+   but not one with more after it, as in `" same`. A pantry or an item whose name has only ditto
+   marks is refused too.
 10. No pantry gets two shares, or loses its balance, through the style of an apostrophe.
 11. Every ledger that an earlier version could open still opens, with no balance lost, unless it has
     a column headed like an item's that's repeated or holds a bad number.
@@ -44,7 +45,8 @@
 - A slip for the heading `reserved_for` is refused even if its column is blank or there are no rows.
   If a column that's needed is missing too, that's the mistake that's reported.
 - A name that isn't among this week's pantries, or whose need is 0, is a mistake in the cases, even on
-  a row of 0 cases. It's reported once the cases and the pantries have no other mistake.
+  a row of 0 cases. It's reported once the cases and the pantries have no other mistake. A ditto mark
+  that a spreadsheet saved in `reserved_for` is refused as such a name.
 - Rows with the same item, storage and pantry are added together, with the first one's place and
   spelling, even if that one has 0 cases. They have no say in the order or spelling of shared items.
 - They end the pantry's packing list, chilled and then dry, each in the order of their rows. They count

@@ -67,7 +67,11 @@ as typed, and all other punctuation tells them apart.
 refused, with or without a colon at the end. Longer names, such as Total Care, are fine. A ledger
 that has such a name keeps its balance.
 
-**Ditto marks.** To CSV, two ditto marks (") are the ends of one cell, which swallows the rows between
+**Ditto marks.** A pantry or an item is refused if its name, spaces and invisible characters aside, has
+only these marks: " “ ” ' ‘ ’ 〃. A name such as `12" pizza` is fine, and so is a mark that a spreadsheet
+saved in an unused column. A ledger that has such a name keeps its balance.
+
+Typed straight into CSV, two ditto marks (") are the ends of one cell, which swallows the rows between
 them. So in the cases and the pantries, a quoted cell that spans lines is refused if its text begins,
 spaces aside, with a comma or a line break. That holds in any column, used or not. Other cells that
 span lines, such as addresses, are accepted. The limit is that a mark with more after it in its cell,

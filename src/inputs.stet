@@ -65,9 +65,15 @@ fn bad_gift(gift: Gift, reason: Str) -> Mistake {
   }
 }
 
-// Read this before the row's other cells, which a totals row may leave blank.
+// Read this before the row's other cells, which a totals row or a dittoed one may leave blank.
 fn read_name(row: Row, column: Str) -> Name {
   name = sheet.name(row, column)
+
+  // A key has no invisible characters, and its apostrophes are all straight.
+  if name.key.chars.all(character => character is '"' | '“' | '”' | '\'' | '\u{3003}' | ' ') {
+    fail sheet.ditto_mark(row.line)
+  }
+
   if name.key.trim_suffix(":").trim_end() is "total" | "totals" | "subtotal" | "grand total" {
     message = "\"{name.text}\" looks like a totals row; delete the row or rename it"
     fail Mistake { line: row.line, message }

@@ -754,3 +754,36 @@ test "a ditto mark that a spreadsheet saved doesn't give a pantry a second share
   pantries = "pantry,need,fridge_space\nOak,2,1\n\"\"\"\",2,1\n"
   expect_mistake("item,cases,chilled\nMilk,2,yes\n", pantries, "pantries, line 3: {ditto_message}")
 }
+
+test "inch marks, dittos in unused columns and a ledger's ditto are accepted" with scenarios {
+  with_tool(() => {
+    write_file(
+      "cases",
+      "item,cases,chilled,Preservatives,donor\n\"12\"\" pizza\",3,no,yes,Acme\nRice,6,no,no,\"\"\"\"\n",
+    )
+    write_file("pantries", "pantry,need,fridge_space\nOak,2,9\nElm,1,9\n")
+    write_file("last", "pantry,owed\nOak,-0.25\nElm,0\n”,0.25\n")
+    expect_report(
+      "cases pantries --ledger last --out next",
+      """
+        Oak: 6 cases
+             2  12" pizza
+             4  Rice
+
+        Elm: 3 cases
+             1  12" pizza
+             2  Rice
+
+                      Fridge  Chilled  Chilled    Dry   Dry    Owed   Owed
+        Pantry  Need   space    share     sent  share  sent  before    now
+        Oak        2       9     0.00        0   6.00     6   -0.25  -0.25
+        Elm        1       9     0.00        0   3.00     3    0.00   0.00
+
+        9 cases donated: 9 sent, 0 unplaced.
+
+        Note: ” isn't listed this week, and keeps its balance of 0.25.
+
+        """,
+    )
+  })
+}

@@ -71,8 +71,7 @@ fn next_filled_row(edit reader: csv.Reader, dittos: Dittos) -> Bool {
   {
     while reader.next() {
       if dittos is :refuse and reader.row.any(each => looks_like_ditto(each)) {
-        message = "this looks like a ditto mark (\"); type the value in its place"
-        fail Mistake { line: reader.line, message }
+        fail ditto_mark(reader.line)
       }
 
       if not reader.row.all(each => is_blank(each)) { return true }
@@ -82,6 +81,10 @@ fn next_filled_row(edit reader: csv.Reader, dittos: Dittos) -> Bool {
   }
 
   false
+}
+
+pub fn ditto_mark(line: Int) -> Mistake {
+  Mistake { line, message: "this looks like a ditto mark (\"); type the value in its place" }
 }
 
 const line_breaks = ascii_set("\r\n")
