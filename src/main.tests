@@ -787,3 +787,28 @@ test "inch marks, dittos in unused columns and a ledger's ditto are accepted" wi
     )
   })
 }
+
+test "an early ledger with an invisible name opens, and so does the next one" with scenarios {
+  with_tool(() => {
+    write_file("pantries", "pantry,need,fridge_space\nOak,1,0\n")
+    write_file("last", "\u{feff}pantry,owed\n\"Oak\",\"-0.500000\"\n\"\u{200b}\",\"0.500000\"\n")
+    for files in ["--ledger last --out next", "--ledger next --out after"] {
+      expect_report(
+        "cases pantries {files}",
+        """
+          Oak: 1 case
+               1  Rice
+
+                        Fridge  Chilled  Chilled    Dry   Dry    Owed   Owed
+          Pantry  Need   space    share     sent  share  sent  before    now
+          Oak        1       0     0.00        0   1.00     1   -0.50  -0.50
+
+          1 case donated: 1 sent, 0 unplaced.
+
+          Note: \u{200b} isn't listed this week, and keeps its balance of 0.50.
+
+          """,
+      )
+    }
+  })
+}
