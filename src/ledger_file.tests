@@ -37,7 +37,7 @@ test "awkward names read back" {
 }
 
 test "any ledger reads back" (balances: List<(Text, i32)>) {
-  named = balances.filter(((pantry, _)) => not Name(pantry).key.is_empty())
+  named = balances.filter(((pantry, _)) => not unicode.trim(pantry).is_empty())
   ledger = ledger_of(named.map(((pantry, owed)) => (pantry, Int(owed))))
   expect read(write(ledger)) == ledger
 }

@@ -408,3 +408,29 @@ test "just the names that have only ditto marks are refused, and the ledger keep
     expect file.mistake_in("{file.plain}\n\"{marks}\",\"{name}\",,{rest},\"{marks}\"") is none
   }
 }
+
+test "any ledger that the first version could save opens with every balance, as does the next" (
+  rows: List<(Invisible, Gap?, Text?, Invisible, i32)>,
+) {
+  // It took any name that wasn't all spaces, and told names apart by `name_key`.
+  var writer = csv.Writer.for_people(',', [:words]), keys = Set<Text>(), owed = Map<Text, Int>()
+  writer.write_row(["pantry", "owed"])
+  for (start, gap, words, end, balance) in rows {
+    typed = "{start.text}{gap?.text else ""}{words else ""}{end.text}"
+    name = unicode.trim(typed)
+    if name.is_empty() or not keys.add(unicode.name_key(name)) { continue }
+    writer.write_row([name, Millionths.units(balance).text()])
+    owed.get_or_insert(key_of(name), 0) += balance
+  }
+
+  ledger = ledger_file.read("\u{feff}{writer.take_text()}")
+  expect ledger.accounts.size == owed.size and owed.all((key, sum) => ledger.owed(key) == sum)
+  expect ledger_file.read(ledger_file.write(ledger)) == ledger
+}
+
+test "a ledger's name can't be empty, or all spaces" (gap: Gap?) {
+  expect ledger_file.read("pantry,owed\n\"{gap?.text else ""}\",0.5\n") fails Mistake {
+    line: 2,
+    message: "pantry must be a name, not blank",
+  }
+}
