@@ -72,7 +72,8 @@
 - `--by-item` ends the report, after any notes, with a section for each item that has shared cases. It
   shows each part as the ledger counts it, to a millionth, and then rounded to hundredths.
 - Names and headings match whatever their case, the spaces around them, the kind and number of
-  spaces between their words, and any invisible characters. A cell that shows nothing is blank.
+  spaces between their words, and any invisible characters. A cell that shows nothing is blank,
+  except that a name in the ledger may be all invisible characters, which matches no listed pantry.
 - A pantry that's listed twice, in the pantries or in the ledger, is refused. But ledger rows whose
   names differ only in their inner spaces, invisible characters or apostrophes are added together.
   So are their item balances. A row that would take `owed` past nine trillion is kept apart, like a

@@ -73,7 +73,8 @@ fn is_in_range(balance: Millionths) -> Bool {
 }
 
 fn read_entry(row: Row) -> (Name, Int) {
-  _ = sheet.name(row, "pantry")
+  // A name that shows nothing is allowed here, since an earlier version could save one.
+  if sheet.cell(row, "pantry").is_empty() { fail sheet.bad_cell(row, "pantry", "a name") }
   options = csv.RecordOptions { unescape_formulas: true }
   entry = row.decode<Entry>(options) catch _ { fail sheet.bad_cell(row, "owed", expected_balance) }
   if not is_in_range(entry.owed) { fail sheet.bad_cell(row, "owed", expected_balance) }
