@@ -812,3 +812,32 @@ test "an early ledger with an invisible name opens, and so does the next one" wi
     }
   })
 }
+
+test "a pantry has no share of milk if a gift fills its refrigerator" with scenarios {
+  with_tool(() => {
+    write_file(
+      "cases",
+      "item,cases,chilled,reserved_for\nMilk,1,yes,\nRice,1,no,\nEggs,1,yes,Elm\n",
+    )
+    write_file("pantries", "pantry,need,fridge_space\nOak,70,9\nElm,30,1\n")
+    expect_report(
+      "cases pantries --first-week --out next",
+      """
+        Oak: 2 cases
+             1  Milk (chilled)
+             1  Rice
+
+        Elm: 1 case
+             1  Eggs (chilled, reserved)
+
+                      Fridge  Chilled  Chilled    Dry   Dry    Owed   Owed
+        Pantry  Need   space    share     sent  share  sent  before    now
+        Oak       70       9     1.00        1   0.70     1    0.00  -0.30
+        Elm       30       1     0.00        0   0.30     0    0.00   0.30
+
+        3 cases donated: 3 sent, 0 unplaced.
+
+        """,
+    )
+  })
+}

@@ -262,3 +262,16 @@ test "gifts never overfill a refrigerator, and change nothing else if they fit" 
 
   if all_fit { expect Plan { ..week, deliveries: [] } == usual }
 }
+
+test "a refrigerator that's full of gifts earns no more rice than none at all" {
+  (space, given) = each((0, 0), (1, 1))
+  stock = Stock { ..stock_of(1, 1), gifts: [milk_for("elm", given)] }
+  var ledger = Ledger(), rice = 0
+  for _ in 0..52 {
+    week = plan(stock, [pantry("oak", 70, 9), pantry("elm", 30, space)], ledger)
+    rice += week.dry.placements[0].sent[1]
+    ledger = week.next_ledger
+  }
+
+  expect rice == 16
+}
