@@ -275,3 +275,20 @@ test "a refrigerator that's full of gifts earns no more rice than none at all" {
 
   expect rice == 16
 }
+
+test "shared cases are divided just as if each refrigerator were smaller by the gifts in it" (
+  chilled: Small,
+  dry: Small,
+  drawn: [(Few, Few, Few, i32); 3],
+) {
+  var ledger = Ledger(), pantries = List<Pantry>(), smaller = List<Pantry>(), given = List<Gift>()
+  for j, (need, space, cases, owed) in drawn {
+    pantries.push(pantry("{j}", need + 1, space))
+    smaller.push(pantry("{j}", need + 1, max(space - cases, 0)))
+    given.push(milk_for("{j}", cases))
+    ledger.credit(Name("{j}"), owed)
+  }
+
+  week = plan(Stock { ..stock_of(chilled, dry), gifts: given }, pantries, ledger)
+  expect Plan { ..week, deliveries: [] } == plan(stock_of(chilled, dry), smaller, ledger)
+}
