@@ -1,10 +1,7 @@
 # Notes
 
 ## Open questions
-- What should happen when a pantry can't keep its reserved chilled cases cold on top of its share?
-  The ticket sends them regardless, which would break rule 1. For now the reserved ones get the space
-  first, and any that still don't fit are unplaced (see "Reserved cases"). The run could instead be
-  refused, or the share could go first, which would leave more food unplaced.
+None.
 
 ## Rules that must always hold
 1. No pantry is sent more chilled cases than it can keep cold, shared and reserved together.
@@ -37,7 +34,8 @@
     forgotten, however long the pantry or the item is away.
 15. A reserved case is never sent to another pantry.
 16. No reserved case is counted in a balance, overall or of an item.
-17. A week with no reserved rows gets the same plan and ledger as before there were any.
+17. Shared cases are divided just as if each refrigerator were smaller by the gifts in it. So gifts
+    that leave room for every usual share change no share or balance.
 
 ## Reserved cases
 - A row of the cases whose `reserved_for` names a pantry goes to it, on top of its share. With a blank
@@ -53,9 +51,8 @@
   in its heading and the line of totals, but not in the table of shares or in `--by-item`.
 - Reserved chilled cases take refrigerator space first, in the order of their lines. Any that don't
   fit end the unplaced list, as in `Milk (chilled, reserved for Elm)`.
-- If the shared chilled cases, divided as usual, all fit in the space that's left, that plan stands.
-  Otherwise they're divided as if every pantry had only that much space. The table's `Fridge space`
-  is always the number in the pantries' file.
+- The table's `Fridge space` is always the number in the pantries' file, though chilled shares are
+  worked out within the space that gifts leave.
 
 ## Other rules
 - A need of 0 means closed. Such a pantry gets nothing, even if chilled cases are then unplaced.

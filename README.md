@@ -79,9 +79,8 @@ as in `" same`, looks just like the start of an address, and can still swallow r
 real note that begins with a comma or a line break, and spans lines, has to be retyped.
 
 ## How it divides
-This is about the shared cases. The chilled ones are divided first, and then the dry ones. Reserved
-cases have no say, unless a refrigerator would then be sent too much. In such a week, each pantry's
-space counts as what its reserved cases leave.
+This is about the shared cases. The chilled ones are divided first, and then the dry ones. Each
+pantry's refrigerator space counts as what its reserved cases leave, and they have no other say.
 
 1. Each pantry's share is in proportion to its need. What one can't keep cold is shared among the
    others in the same way, and is unplaced if they're all full. Missing it earns no credit.
@@ -106,9 +105,8 @@ especially if many pantries tie: 50,000 with equal needs took about half a minut
   with a need of 0 gets nothing.
 - Each reserved case goes to the pantry that it was given for, or is unplaced. It's only unplaced if
   it's chilled, and reserved cases alone fill that pantry's refrigerator.
-- Reserved cases change no share or balance, as long as each refrigerator can hold them as well as
-  what it would be sent anyway. If one can't, the chilled cases are shared within the space that
-  reserved cases leave. That can also change the balances, and who gets a leftover dry case.
+- The shared cases are divided just as if each refrigerator were smaller by the reserved cases in it.
+  If those leave room for every usual share, before rounding, they change no share or balance.
 - Working out the plan never goes on forever.
 
 **Of the shared cases** in that plan:
@@ -166,7 +164,6 @@ even though it has refrigerator space.
 - Which rows are reserved, how they're added together and listed, and which of a pantry's chilled
   gifts are the unplaced ones if they don't all fit. test/weeks.py checks those too.
 - That a heading that looks like a slip for `reserved_for` is refused.
-- That a week with no reserved rows is planned just as it was before they were allowed.
 - That totals rows and ditto marks are refused, that the style of an apostrophe makes no difference,
   that older ledgers still open, and that the report notes who's new to the ledger.
 - That valid files are accepted, and that the command then does put the new ledger's text in

@@ -39,7 +39,7 @@ pub spec fn follow_need(millionths: [Int], takers: [Taker]) -> Bool {
 }
 
 // Taker i's share is exactly `amounts[i] / unit` cases, which is what it's due at `rate`.
-data Exact { amounts: List<i128>, unit: Int, unplaced: Int, rate: ProofOnly<Rate> }
+pub data Exact { amounts: List<i128>, unit: Int, unplaced: Int, rate: ProofOnly<Rate> }
 
 // The takers that aren't full have `need` between them, and share `cases` in proportion to it.
 // If `need` is 0 then everyone is full, and nobody can take those cases.
@@ -88,7 +88,7 @@ fn settle(cases: Size, takers: [Taker]) -> Level {
   }
 }
 
-fn exact_shares(cases: Size, takers: [Taker]) -> Exact {
+pub fn exact_shares(cases: Size, takers: [Taker]) -> Exact {
   claim result.amounts.size == takers.size and result.unit > 0 and result.unplaced >= 0
   claim result.amounts.sum() == (cases - result.unplaced) * result.unit
   claim every i, taker in takers {

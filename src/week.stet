@@ -180,13 +180,7 @@ pub fn plan(stock: Stock, pantries: [Pantry], ledger: Ledger) -> Plan {
   // Shares follow need. Refrigerator space limits the chilled ones, and has no say in the dry ones.
   spec all_dry = stock.dry.sum(lot => lot.cases)
   spec all_need = pantries.sum(pantry => pantry.need)
-  spec all_space = pantries.map(pantry => Taker { need: pantry.need, room: pantry.fridge_space })
-  spec cold_room = with_cold_room(
-    stock.chilled,
-    pantries,
-    gifts.deliver(stock.gifts, pantries).1,
-    pantries.map(pantry => ledger.owed(pantry.name.key)),
-  )
+  spec cold_room = with_cold_room(pantries, gifts.deliver(stock.gifts, pantries).1)
   claim is_shared_by_need(result.chilled, stock.chilled, cold_room)
 
   claim every j, pantry in pantries {
@@ -195,21 +189,10 @@ pub fn plan(stock: Stock, pantries: [Pantry], ledger: Ledger) -> Plan {
     }
   }
 
-  // Chilled shares may use all the space, unless they then wouldn't fit beside the reserved cases.
-  spec usual = division.apportion(
-    stock.chilled.map(lot => lot.cases),
-    all_space,
-    pantries.map(pantry => ledger.owed(pantry.name.key)),
-  )
-  claim if every j, pantry in pantries {
-    usual[j].cases + chilled_to(result.deliveries, j) <= pantry.fridge_space
-  } {
-    cold_room == all_space
-  } else {
-    cold_room.size == pantries.size and every j, pantry in pantries {
-      cold_room[j].need == pantry.need
-        and cold_room[j].room == pantry.fridge_space - chilled_to(result.deliveries, j)
-    }
+  // The space for chilled shares is what the reserved cases leave.
+  claim cold_room.size == pantries.size and every j, pantry in pantries {
+    cold_room[j].need == pantry.need
+      and cold_room[j].room == pantry.fridge_space - chilled_to(result.deliveries, j)
   }
 
   // Nothing is sent to a pantry that's closed.
@@ -274,7 +257,7 @@ pub fn plan(stock: Stock, pantries: [Pantry], ledger: Ledger) -> Plan {
   owed = pantries.map(pantry => ledger.owed(pantry.name.key))
   chilled = division.divide(
     stock.chilled.map(lot => lot.cases),
-    with_cold_room(stock.chilled, pantries, space_left, owed),
+    with_cold_room(pantries, space_left),
     owed,
     item_balances(ledger, :chilled, stock.chilled, pantries),
   )
@@ -352,13 +335,17 @@ pub proof fn item_balances_leave_totals_alone(
   }
 }
 
-// If the reserved cases fit beside the shared ones, those are divided as if there were none, and
-// every balance is the same too.
+// If the reserved cases leave room for every usual share, before any rounding, the shared cases are
+// divided as if there were none, and every balance is the same too.
 pub proof fn gifts_that_fit_change_nothing(stock: Stock, pantries: [Pantry], ledger: Ledger) {
+  spec exact = shares.exact_shares(
+    stock.chilled.map(lot => lot.cases).sum(),
+    pantries.map(pantry => Taker { need: pantry.need, room: pantry.fridge_space }),
+  )
   claim if plan(Stock { ..stock, gifts: [] }, pantries, ledger) returns usual {
     if plan(stock, pantries, ledger) returns week {
       if every j, pantry in pantries {
-        usual.chilled.portions[j].cases + chilled_to(week.deliveries, j) <= pantry.fridge_space
+        exact.amounts[j] <= (pantry.fridge_space - chilled_to(week.deliveries, j)) * exact.unit
       } {
         week.chilled == usual.chilled
           and week.dry == usual.dry
@@ -371,30 +358,10 @@ pub proof fn gifts_that_fit_change_nothing(stock: Stock, pantries: [Pantry], led
   }
 }
 
-// Gifts have no say in the dividing, unless a refrigerator would then be sent too much. In that
-// case the shared cases are divided within the space that the gifts leave.
-fn with_cold_room(lots: [Lot], pantries: [Pantry], space_left: [Size], owed: [Int]) -> List<Taker> {
-  require space_left.size == pantries.size, owed.size == pantries.size
-  spec with_all_space =
-    pantries.map(pantry => Taker { need: pantry.need, room: pantry.fridge_space })
-  spec without_gifts = division.apportion(lots.map(lot => lot.cases), with_all_space, owed)
-  claim result.size == pantries.size and every j, taker in result { taker.need == pantries[j].need }
-  claim if every j, portion in without_gifts { portion.cases <= space_left[j] } {
-    result == with_all_space
-  } else {
-    every j, taker in result { taker.room == space_left[j] }
-  }
+fn with_cold_room(pantries: [Pantry], space_left: [Size]) -> List<Taker> {
+  require space_left.size == pantries.size
 
-  usual = pantries.map(pantry => Taker { need: pantry.need, room: pantry.fridge_space })
-  reduced =
-    List.filled_by(pantries.size, j => Taker { need: pantries[j].need, room: space_left[j] })
-  if reduced == usual { return usual }
-
-  for j, portion in division.apportion(lots.map(lot => lot.cases), usual, owed) {
-    if portion.cases > space_left[j] { return reduced }
-  }
-
-  usual
+  List.filled_by(pantries.size, j => Taker { need: pantries[j].need, room: space_left[j] })
 }
 
 fn with_room_for(lots: [Lot], pantries: [Pantry]) -> List<Taker> {

@@ -220,11 +220,11 @@ test "a share gives way to a chilled gift if there isn't room for both, and earn
   expect week.next_ledger.owed("b") == 0
 }
 
-test "a gift that just fits beside a share that's rounded down leaves the balance alone" {
+test "a share stops at the space that a gift leaves, even if it would be rounded down to that" {
   stock = Stock { ..stock_of(4, 0), gifts: [milk_for("b", 1)] }
   week = plan(stock, [pantry("a", 2, 9), pantry("b", 1, 2)], Ledger())
   expect week.deliveries[0].sent == 1 and week.chilled.placements[0].sent == [3, 1]
-  expect week.next_ledger.owed("b") == 333_333
+  expect week.next_ledger.owed("b") == 0
 }
 
 test "a leftover that a gift leaves no room for goes to another pantry" {
@@ -255,9 +255,8 @@ test "gifts never overfill a refrigerator, and change nothing else if they fit" 
     cold = week.chilled.placements[0].sent[j] + own.sum(one => one.sent)
     is_any_left = week.chilled.placements[0].unplaced > 0 or own.any(one => one.unplaced > 0)
     expect cold == listed.fridge_space or cold < listed.fridge_space and not is_any_left
-    if usual.chilled.placements[0].sent[j] + own.sum(one => one.gift.cases) > listed.fridge_space {
-      all_fit = false
-    }
+    room = listed.fridge_space - own.sum(one => one.sent)
+    if usual.chilled.portions[j].share > room * one_case { all_fit = false }
   }
 
   if all_fit { expect Plan { ..week, deliveries: [] } == usual }

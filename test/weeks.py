@@ -121,15 +121,6 @@ def check_gifts(gifts, pantries, reserved):
     return left
 
 
-def space_for_sharing(lots, pantries, before, left):
-    """The usual plan stands if it fits in the space that the gifts leave."""
-    needs = {name: need for name, need, _ in pantries}
-    spaces = {name: space for name, _, space in pantries}
-    total = sum(cases for _, cases, chilled in lots if chilled == "yes")
-    usual = rounded(to_millionths(exact_shares(total, needs, spaces)), before or {})
-    return spaces if all(usual[name] <= left[name] for name in usual) else left
-
-
 def check_exactly(lots, pantries, spaces, before, lists, table, after):
     """Keeps shares to a millionth, as NOTES.md says, which leaves one right answer even in a tie."""
     owed = dict(before or {})
@@ -216,8 +207,7 @@ def check_week(lots, pantries, before, gifts=[]):
     """Runs one week on the ledger `before`, or none in the first week, and returns the new one."""
     items_before = {} if before is None else read_item_balances("last.csv")
     lists, reserved, table, by_item, after = run(lots, gifts, pantries, before is None)
-    left = check_gifts(gifts, pantries, reserved)
-    spaces = space_for_sharing(lots, pantries, before, left)
+    spaces = check_gifts(gifts, pantries, reserved)
     check_items(lots, pantries, items_before, lists, by_item, read_item_balances("last.csv"))
     check_exactly(lots, pantries, spaces, before, lists, table, after)
     owed = dict(before or {})
@@ -233,7 +223,6 @@ def check_week(lots, pantries, before, gifts=[]):
         for name, share in exact_shares(total, needs, rooms).items():
             sent = sum(lists[name][item] for item in stock)
             assert sent <= rooms[name] and abs(sent - share) < 1
-            assert kind == "no" or sent <= left[name]
             assert all(abs(lists[name][item] * total - stock[item] * sent) <= total for item in stock)
             owed[name] = owed.get(name, 0) + share - sent
             if sent - share >= MILLIONTH:
