@@ -291,3 +291,15 @@ test "shared cases are divided just as if each refrigerator were smaller by the 
   week = plan(Stock { ..stock_of(chilled, dry), gifts: given }, pantries, ledger)
   expect Plan { ..week, deliveries: [] } == plan(stock_of(chilled, dry), smaller, ledger)
 }
+
+test "a tiny pantry gets its milk as well as its rice" {
+  var ledger = Ledger(), milk = 0, rice = 0
+  for _ in 0..52 {
+    week = plan(stock_of(10, 10), [pantry("oak", 95, 30), pantry("tiny", 5, 5)], ledger)
+    milk += week.chilled.placements[0].sent[1]
+    rice += week.dry.placements[0].sent[1]
+    ledger = week.next_ledger
+  }
+
+  expect (milk, rice) == (26, 26)
+}
