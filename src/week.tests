@@ -303,3 +303,21 @@ test "a tiny pantry gets its milk as well as its rice" {
 
   expect (milk, rice) == (26, 26)
 }
+
+test "two pantries that come every week each stay within two cases of their shares of each kind" (
+  chilled: Small,
+  dry: Small,
+  needs: [Small; 2],
+) {
+  pantries = List.filled_by(2, j => pantry("{j}", needs[j] + 1, chilled))
+  all_need = pantries.sum(listed => listed.need)
+  var ledger = Ledger(), milk = 0, rice = 0
+  for weeks in 1..=52 {
+    week = plan(stock_of(chilled, dry), pantries, ledger)
+    milk += week.chilled.placements[0].sent[0]
+    rice += week.dry.placements[0].sent[0]
+    ledger = week.next_ledger
+    expect (milk * all_need - weeks * chilled * pantries[0].need).abs() < 2 * all_need
+    expect (rice * all_need - weeks * dry * pantries[0].need).abs() < 2 * all_need
+  }
+}
