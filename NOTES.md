@@ -23,7 +23,7 @@ None.
    marks is refused too.
 10. No pantry gets two shares, or loses its balance, through the style of an apostrophe.
 11. Every ledger that an earlier version could open still opens, with no balance lost, unless it has
-    a column headed like an item's that's repeated or holds a bad number.
+    a column headed `owed_chilled`, or like an item's, that's repeated or holds a bad number.
 12. Taking turns at items never changes how many chilled or dry cases a pantry gets, or its overall
     balance.
 13. Each pantry gets its part of each shared item, rounded up or down, and no other such plan puts the
@@ -73,15 +73,15 @@ None.
   except that a name in the ledger may be all invisible characters, which matches no listed pantry.
 - A pantry that's listed twice, in the pantries or in the ledger, is refused. But ledger rows whose
   names differ only in their inner spaces, invisible characters or apostrophes are added together.
-  So are their item balances. A row that would take `owed` past nine trillion is kept apart, like a
-  pantry that isn't listed. If it would only do that to an item's balance, just that is kept apart.
+  So are their chilled and item balances. A row that would take `owed` past nine trillion is kept apart,
+  like a pantry that isn't listed. If it would only do that to another balance, just that is kept apart.
 - A totals row's name may have a space before its colon. If the row has too few or too many cells,
   that's the mistake that's reported.
 - Shared rows for the same item and the same storage are added together.
 - Headings may be in any order, with a space for the underscore. Only those that are used have to be
   unique. Blank rows are skipped, even above the headings, and any other has a cell for each heading.
 - `chilled` also takes y, n, true and false. A blank cell in any of the named columns is refused,
-  except in `reserved_for`.
+  except in `reserved_for` and `owed_chilled`.
 - A need or a balance has at most 6 decimal places. Every number, the total of the cases and the
   total of the needs may be up to a trillion, which keeps the arithmetic exact. A balance that was
   edited to almost a trillion can grow past it, by rounding or as rows are added together. It's then

@@ -56,7 +56,11 @@ If the cases have no `reserved_for` column, any heading that begins with `reserv
 or `reserved-for`, is refused as a likely slip. The limit is that a heading such as `Earmarked` is
 still ignored, so its rows are shared with no warning.
 
-**Item balances.** After `owed`, the ledger has a column for each item in which anyone's balance isn't
+**Chilled balances.** If anyone's chilled balance isn't 0, the ledger has a column `owed_chilled`,
+straight after `owed`. It's the part of `owed` that's for chilled cases. A blank cell or a missing
+column means 0, and a bad number or a repeated column is refused.
+
+**Item balances.** After those, the ledger has a column for each item in which anyone's balance isn't
 0, headed like `dry: Rice` or `chilled: Milk`. A blank cell or a missing column means 0, so deleting a
 column forgets that item. A bad number or a repeated column is refused.
 

@@ -22,7 +22,8 @@ pub fn key_of(typed: Str) -> Text {
 }
 
 // `owed` is in millionths of a case. It's negative if the pantry has had more than its share.
-pub data Account { pantry: Text, owed: Int }
+// `owed_chilled` is the same for its chilled cases alone.
+pub data Account { pantry: Text, owed: Int, owed_chilled: Int }
 
 pub type Storage = chilled | dry
 
@@ -52,9 +53,31 @@ pub fn Ledger.credit(edit self, name: Name, millionths: Int) {
     @owed(key) == (old self).owed(key) + if key == name.key { millionths } else { 0 }
   }
 
+  claim every key: Text { @owed_chilled(key) == (old self).owed_chilled(key) }
   claim identical(@columns, old @columns)
 
-  @accounts[name.key] = Account { pantry: name.text, owed: @owed(name.key) + millionths }
+  @accounts[name.key] = Account {
+    pantry: name.text,
+    owed: @owed(name.key) + millionths,
+    owed_chilled: @owed_chilled(name.key),
+  }
+}
+
+pub fn Ledger.owed_chilled(self, key: Str) -> Int { @accounts.get(key)?.owed_chilled else 0 }
+
+// Adds to a pantry's chilled balance, and opens its account if it has none.
+pub fn Ledger.credit_chilled(edit self, name: Name, millionths: Int) {
+  claim every key: Text {
+    @owed_chilled(key)
+      == (old self).owed_chilled(key) + if key == name.key { millionths } else { 0 }
+  }
+
+  claim every key: Text { @owed(key) == (old self).owed(key) }
+  claim identical(@columns, old @columns)
+
+  if millionths == 0 { return }
+  if not @accounts.has(name.key) { @credit(name, 0) }
+  @accounts[name.key].owed_chilled += millionths
 }
 
 pub fn Ledger.owed_of(self, item: Item, key: Str) -> Int {
@@ -78,6 +101,7 @@ pub fn Ledger.open_column(edit self, storage: Storage, name: Name) -> Item {
 pub fn Ledger.credit_item(edit self, item: Item, name: Name, millionths: Int) {
   require @columns.has(item)
   claim every key: Text { @owed(key) == (old self).owed(key) }
+  claim every key: Text { @owed_chilled(key) == (old self).owed_chilled(key) }
   claim every other: Item, key: Text {
     @owed_of(other, key)
       == (old self).owed_of(other, key)

@@ -4,10 +4,13 @@ import unicode
 import ./ledger { Item, Ledger, Name, Storage, key_of }
 import ./sheet { Headings, Millionths, Mistake, Row }
 
-// The columns that every ledger has. After them, there may be one for each item.
+// The columns that every ledger has. After them, there may be one for the chilled balance, and one
+// for each item.
 data Entry { pantry: Text, owed: Millionths }
 
 Entry is csv.Csv { is_saved = true }
+
+const chilled_column = "owed_chilled"
 
 // The most cases that rows may add up to. A balance in millionths overflows soon after.
 const largest_sum = 9 * sheet.largest
@@ -19,7 +22,7 @@ pub fn read(text: Str) -> Ledger {
 
   // The program writes this file, and an earlier version could save a name that looks like a ditto.
   positions = open_columns(edit ledger, sheet.read_headings(text, dittos: :allow))
-  sheet.for_each_row(text, ["pantry", "owed"], dittos: :allow, row => {
+  sheet.for_each_row(text, ["pantry", "owed"], optional: [chilled_column], dittos: :allow, row => {
     (name, owed) = read_entry(row)
     if not spellings.add(unicode.name_key(name.text)) {
       fail Mistake { line: row.line, message: "{name.text} is listed twice" }
@@ -27,13 +30,18 @@ pub fn read(text: Str) -> Ledger {
 
     holder = if can_add(ledger.owed(name.key), owed) { name } else { name.set_apart() }
     ledger.credit(holder, owed)
+
+    // The other balances are set apart alone, so that they have no say in the pantry's overall one.
+    chilled = read_balance(sheet.cell(row, chilled_column))
+      else fail sheet.bad_cell(row, chilled_column, expected_balance)
+    chilled_fits = can_add(ledger.owed_chilled(holder.key), chilled)
+    ledger.credit_chilled(if chilled_fits { holder } else { name.set_apart() }, chilled)
     for item, at in positions {
-      balance = read_item_balance(row.typed[at]) else {
+      balance = read_balance(row.typed[at]) else {
         column = heading(item, ledger.columns[item].name)
         fail sheet.bad_value(row, column, unicode.trim(row.typed[at]), expected_balance)
       }
 
-      // An item's balance is set apart alone, so that it has no say in the pantry's overall one.
       fits = can_add(ledger.owed_of(item, holder.key), balance)
       ledger.credit_item(item, if fits { holder } else { name.set_apart() }, balance)
     }
@@ -81,7 +89,8 @@ fn read_entry(row: Row) -> (Name, Int) {
   (Name(entry.pantry), entry.owed.units)
 }
 
-fn read_item_balance(typed: Str) -> Int? {
+// Reads a chilled balance or an item's, either of which may be left blank.
+fn read_balance(typed: Str) -> Int? {
   balance = Millionths.read(csv.unescape_formula(unicode.trim(typed)).trim()) else {
     return if sheet.is_blank(typed) { 0 } else { none }
   }
@@ -92,13 +101,18 @@ fn read_item_balance(typed: Str) -> Int? {
 pub fn write(ledger: Ledger) -> Text {
   items =
     ledger.columns.keys().filter(item => ledger.columns[item].owed.any((_, owed) => owed != 0))
-  headings = csv.column_names<Entry>() + items.map(item => heading(item, ledger.columns[item].name))
+  has_chilled = ledger.accounts.any((_, account) => account.owed_chilled != 0)
+  var headings = csv.column_names<Entry>()
+  if has_chilled { headings.push(chilled_column) }
+  headings += items.map(item => heading(item, ledger.columns[item].name))
   no_nulls = List.filled(headings.size, false)
   var writer = csv.Writer.for_people(',', line_ending: :lf)
   writer.write_row(headings)
   for key, account in ledger.accounts {
     var cells: List<Text> = [account.pantry], formats: List<csv.ColumnFormat> = [:words]
-    for balance in [account.owed] + items.map(item => ledger.owed_of(item, key)) {
+    var balances: List<Int> = [account.owed]
+    if has_chilled { balances.push(account.owed_chilled) }
+    for balance in balances + items.map(item => ledger.owed_of(item, key)) {
       number = Millionths.units(balance).text()
       formats.push(csv.ColumnFormat.of_exact_number(number))
       cells.push(number)

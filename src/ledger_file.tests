@@ -119,7 +119,7 @@ test "items are told apart just as they are in the cases" {
   expect read("\npantry,owed,dry: Ben's rice,{again}\n") fails Mistake { line: 2, .. }
 }
 
-test "an item's balance is read or refused just as the overall one is" {
+test "an item's balance, or a chilled one, is read or refused just as the overall one is" {
   typed = each(
     ".25",
     " -1 ",
@@ -144,10 +144,13 @@ test "an item's balance is read or refused just as the overall one is" {
   )
   overall: Int? = read("pantry,owed\nOak,{typed}\n").owed("oak") catch _ { none }
   text = "pantry,owed,dry: Rice\nOak,0,{typed}\n"
+  chilled = "pantry,owed,owed_chilled\nOak,0,{typed}\n"
   if overall is some(owed) {
     expect read(text).owed_of(dry("Rice"), "oak") == owed
+    expect read(chilled).owed_chilled("oak") == owed
   } else {
     expect read(text) fails Mistake { line: 2, .. }
+    expect read(chilled) fails Mistake { line: 2, .. }
   }
 }
 
@@ -195,5 +198,47 @@ test "item balances that are too large to add aren't lost, and leave the overall
   ledger = read("pantry,owed,dry: Rice\n{rows.join("")}")
   expect ledger.owed(key_of(styled_name(0))) == 12_000_000
   expect ledger.accounts.keys().sum(key => i128(ledger.owed_of(dry("Rice"), key)))
+    == 12_000_000_000_000_000_000
+}
+
+test "chilled balances are saved straight after owed, unless they're all 0" {
+  ledger = read("dry: Tea,Owed Chilled,pantry,owed\n1,.5,Oak,0\n,,Elm,2\n")
+  expect write(ledger) == """
+    pantry,owed,owed_chilled,dry: Tea
+    Oak,0.000000,0.500000,1.000000
+    Elm,2.000000,0.000000,0.000000
+
+    """
+  expect write(read("pantry,owed,owed_chilled\nOak,1,{each("0", "", " ", "\u{200b}")}\n"))
+    == "pantry,owed\nOak,1.000000\n"
+}
+
+test "any chilled balances read back" (balances: List<(i32, i32)>) {
+  var ledger = Ledger()
+  for j, (owed, chilled) in balances {
+    ledger.credit(Name("{j}"), owed)
+    ledger.credit_chilled(Name("{j}"), chilled)
+  }
+
+  expect read(write(ledger)) == ledger
+}
+
+test "a bad or repeated owed_chilled is refused" {
+  message = "owed_chilled must be {expected_balance}, not \"lots\""
+  expect read("pantry,owed,owed_chilled\nOak,0,lots\n") fails Mistake { line: 2, message }
+  expect read("pantry,owed,owed_chilled,OWED CHILLED\n") fails Mistake {
+    line: 1,
+    message: "there's more than one column called owed_chilled",
+  }
+}
+
+test "rows that are added together have their chilled balances added too, and none is lost" {
+  ledger = read("pantry,owed,owed_chilled\nAnne's,1,0.25\nAnne’s,2,0.5\nAnne‘s,0,\n")
+  expect ledger.accounts.size == 1 and ledger.owed_chilled("anne's") == 750_000
+
+  rows = List.filled_by(12, n => "{styled_name(n)},1,{sheet.largest}\n")
+  large = read("pantry,owed,owed_chilled\n{rows.join("")}")
+  expect large.owed(key_of(styled_name(0))) == 12_000_000
+  expect large.accounts.values().sum(account => i128(account.owed_chilled))
     == 12_000_000_000_000_000_000
 }
