@@ -3,15 +3,48 @@ import ./mix
 import ./rounding
 import ./shares { Taker, one_case }
 
-// One taker's part. `share` and `owed` are in millionths of a case, and `owed` is what the taker is
-// owed afterwards.
-pub data Portion { share: Int, cases: Int, owed: Int }
+// One taker's part. `share` is in millionths of a case, and `cases` is that rounded up or down.
+pub data Portion { share: Int, cases: Int }
+
+// What rounding costs the taker, in millionths of a case. It's negative if the taker gains.
+pub fn Portion.shortfall(self) -> Int { @share - @cases * one_case }
+
+// Each taker's portion of each kind.
+pub data Portions { chilled: List<Portion>, dry: List<Portion> }
 
 // Where one lot's cases go. `sent` has a number for each taker, and `parts` has what that was
 // before rounding, in millionths of a case.
 pub data Placement { sent: List<Int>, parts: List<Int>, unplaced: Int }
 
 pub data Division { portions: List<Portion>, placements: List<Placement> }
+
+// How much less than its share taker j gets, in millionths of a case.
+pub spec fn shortfall(portions: [Portion], j: Int) -> Int {
+  portion = portions.get(j) else return 0
+  portion.share - portion.cases * one_case
+}
+
+// Each taker gets its share rounded up or down, and one's gain is another's loss.
+pub spec fn are_rounded(portions: [Portion]) -> Bool {
+  portions.sum(portion => portion.share) == portions.sum(portion => portion.cases) * one_case
+    and every portion in portions {
+      portion.share >= 0 and (portion.share - portion.cases * one_case).abs() < one_case
+    }
+}
+
+// Nobody is rounded down so that a leftover case can go to a taker that would be owed less without
+// it, or would be owed the same and is listed later. `owed` has each one's balance beforehand.
+pub spec fn serves_most_owed(portions: [Portion], owed: [Int]) -> Bool {
+  every winner in 0..owed.size {
+    every loser in 0..owed.size {
+      if shortfall(portions, winner) < 0 and shortfall(portions, loser) > 0 {
+        winner_owed = owed[winner] + shortfall(portions, winner) + one_case
+        loser_owed = owed[loser] + shortfall(portions, loser)
+        winner_owed > loser_owed or winner_owed == loser_owed and winner < loser
+      }
+    }
+  }
+}
 
 // How many cases taker j is sent, out of all the lots.
 pub spec fn sent_to(placements: [Placement], j: Int) -> Int {
@@ -57,60 +90,49 @@ pub spec fn takes_turns(kind: Division, lots: [Int], owed_of_lots: [List<Int>]) 
   mix.is_most_owed(rows, lots, totals, owed_of_lots)
 }
 
-// `owed` is what each taker is owed from earlier rounding, in millionths of a case, and
-// `owed_of_lots` has such a list for each lot.
-pub fn divide(lots: [Int], takers: [Taker], owed: [Int], owed_of_lots: [List<Int>]) -> Division {
-  require owed.size == takers.size, owed_of_lots.size == lots.size
-  require owed_of_lots.all(row => row.size == takers.size)
-  proved require lots.all(lot => lot >= 0)
-  claim result.portions.size == takers.size and accounts_for(result.placements, lots, takers.size)
-  claim mixes_evenly(result.placements, lots) and has_parts(result.placements, lots, takers.size)
+// Decides how many cases each taker gets. `owed` is what each is owed from earlier rounding, in
+// millionths of a case.
+pub fn apportion(cases: Size, takers: [Taker], owed: [Int]) -> List<Portion> {
+  require owed.size == takers.size
+  claim result.size == takers.size and are_rounded(result) and serves_most_owed(result, owed)
+  claim result.map(portion => portion.share) == shares.fair_shares(cases, takers).millionths
+  claim shares.follow_need(result.map(portion => portion.share), takers)
+  claim every j, portion in result {
+    portion.share <= takers[j].room * one_case and if takers[j].need == 0 { portion.share == 0 }
+  }
+
+  // Nothing is left until every taker with a need is full.
+  spec placed = result.sum(portion => portion.cases)
+  claim placed <= cases and every j, taker in takers {
+    if taker.need > 0 and placed < cases { result[j].share == taker.room * one_case }
+  }
+
+  claim if takers.any(taker => taker.need > 0 and taker.room >= cases) { placed == cases }
+
+  round_to_cases(shares.fair_shares(cases, takers).millionths, owed)
+}
+
+fn round_to_cases(millionths: [Int], owed: [Int]) -> List<Portion> {
+  require owed.size == millionths.size
+  proved require millionths.all(share => share >= 0) and millionths.sum() % one_case == 0
+
+  cases = rounding.round_all(millionths.map(share => i128(share)), one_case, owed)
+  List.filled_by(millionths.size, j => Portion { share: millionths[j], cases: cases[j] })
+}
+
+// Makes up each taker's portion from the lots. `owed_of_lots` has, for each lot, what each taker is
+// owed of it, in millionths of a case.
+pub fn divide(lots: [Int], portions: [Portion], owed_of_lots: [List<Int>]) -> Division {
+  require owed_of_lots.size == lots.size, owed_of_lots.all(row => row.size == portions.size)
+  proved require lots.all(lot => lot >= 0) and portions.all(portion => portion.cases >= 0)
+  proved require portions.sum(portion => portion.cases) <= lots.sum()
+  claim result.portions == portions and accounts_for(result.placements, lots, portions.size)
+  claim mixes_evenly(result.placements, lots) and has_parts(result.placements, lots, portions.size)
   claim takes_turns(result, lots, owed_of_lots)
-  claim result.portions == apportion(lots, takers, owed)
-  claim every j, portion in result.portions {
-    sent_to(result.placements, j) == portion.cases
-      and portion.cases <= takers[j].room
-      and if takers[j].need == 0 { portion.cases == 0 }
-  }
+  claim every j, portion in portions { sent_to(result.placements, j) == portion.cases }
+  claim result.placements.sum(placement => placement.unplaced)
+    == lots.sum() - portions.sum(portion => portion.cases)
 
-  // Nothing is unplaced until every taker with a need is full.
-  claim every j, taker in takers {
-    if taker.need > 0 and result.placements.any(placement => placement.unplaced > 0) {
-      result.portions[j].cases == taker.room
-    }
-  }
-
-  claim if takers.any(taker => taker.need > 0 and taker.room >= lots.sum()) {
-    result.placements.all(placement => placement.unplaced == 0)
-  }
-
-  // The shares follow need, and add up to the cases that are placed.
-  claim shares.follow_need(result.portions.map(portion => portion.share), takers)
-  claim result.portions.sum(portion => portion.share)
-    == (lots.sum() - result.placements.sum(placement => placement.unplaced)) * one_case
-
-  // Each taker gets its fair share rounded up or down, and the difference is added to what it's
-  // owed.
-  claim every j, portion in result.portions {
-    portion.share == shares.fair_shares(lots.sum(), takers).millionths[j]
-      and (portion.share - portion.cases * one_case).abs() < one_case
-      and portion.owed == owed[j] + portion.share - portion.cases * one_case
-  }
-
-  // Whoever got a leftover case was owed more, before getting it, than anyone who was rounded down,
-  // or was owed the same and is listed first.
-  claim every i, winner in result.portions {
-    every j, loser in result.portions {
-      if winner.cases * one_case > winner.share and loser.cases * one_case < loser.share {
-        winner.owed + one_case > loser.owed or winner.owed + one_case == loser.owed and i < j
-      }
-    }
-  }
-
-  // One taker's gain is another's loss.
-  claim result.portions.sum(portion => portion.owed) == owed.sum()
-
-  portions = apportion(lots, takers, owed)
   cases = portions.map(portion => portion.cases)
   unplaced = lots.sum() - cases.sum()
 
@@ -119,26 +141,13 @@ pub fn divide(lots: [Int], takers: [Taker], owed: [Int], owed_of_lots: [List<Int
   all = lots.sum()
   rows = mix.deal(lots, cases + [unplaced], owed_of_lots)
   placements = List.filled_by(lots.size, i => Placement {
-    sent: rows[i][..takers.size],
+    sent: rows[i][..portions.size],
     parts: cases.map(total => mix.part_of(lots[i], total, all)),
-    unplaced: rows[i][takers.size],
+    unplaced: rows[i][portions.size],
   })
 
   prove placements.sum(placement => placement.unplaced) == unplaced
   prove every j, portion in portions { sent_to(placements, j) == portion.cases }
   prove placements.map(placement => placement.sent + [placement.unplaced]) == rows
   Division { portions, placements }
-}
-
-// Decides how many cases each taker gets, without knowing what it is owed of any item.
-pub fn apportion(lots: [Int], takers: [Taker], owed: [Int]) -> List<Portion> {
-  require owed.size == takers.size
-
-  fair = shares.fair_shares(lots.sum(), takers)
-  prove every share in fair.millionths { share <= fair.millionths.sum() }
-  cases = rounding.round_all(fair.millionths.map(share => i128(share)), one_case, owed)
-  List.filled_by(takers.size, j => {
-    share = fair.millionths[j]
-    Portion { share, cases: cases[j], owed: owed[j] + share - cases[j] * one_case }
-  })
 }

@@ -1,24 +1,19 @@
 fn with_room_for_all(needs: [Int]) -> List<Taker> { needs.map(need => Taker { need, room: 999 }) }
 
-// Divides one lot, of which nobody is owed anything in particular.
-fn divide_lot(cases: Int, takers: [Taker], owed: [Int]) -> Division {
-  divide([cases], takers, owed, [owed.map(_ => 0)])
-}
-
 // Divides that many cases, updates what's owed, and returns what each taker gets.
 fn run_week(cases: Int, takers: [Taker], edit owed: List<Int>) -> List<Int> {
-  portions = divide_lot(cases, takers, owed).portions
-  owed = portions.map(portion => portion.owed)
+  portions = apportion(cases, takers, owed)
+  for j, portion in portions { owed[j] += portion.shortfall() }
   portions.map(portion => portion.cases)
 }
 
 test "a past shortfall wins the leftover case" {
   takers = with_room_for_all([3, 1])
-  expect divide_lot(5, takers, [0, 0]).portions == [
-    Portion { share: 3_750_000, cases: 4, owed: -250_000 },
-    Portion { share: 1_250_000, cases: 1, owed: 250_000 },
-  ]
-  expect divide_lot(5, takers, [-300_000, 300_000]).portions.map(portion => portion.cases) == [3, 2]
+  portions = apportion(5, takers, [0, 0])
+  expect portions
+    == [Portion { share: 3_750_000, cases: 4 }, Portion { share: 1_250_000, cases: 1 }]
+  expect portions.map(portion => portion.shortfall()) == [-250_000, 250_000]
+  expect apportion(5, takers, [-300_000, 300_000]).map(portion => portion.cases) == [3, 2]
 }
 
 test "being owed a lot doesn't make a refrigerator larger" {
@@ -29,7 +24,8 @@ test "being owed a lot doesn't make a refrigerator larger" {
 }
 
 test "the unplaced cases come from every lot" {
-  expect divide([6, 3], [Taker { need: 1, room: 6 }], [0], [[0], [0]]).placements == [
+  portions = apportion(9, [Taker { need: 1, room: 6 }], [0])
+  expect divide([6, 3], portions, [[0], [0]]).placements == [
     Placement { sent: [4], parts: [4_000_000], unplaced: 2 },
     Placement { sent: [2], parts: [2_000_000], unplaced: 1 },
   ]

@@ -14,8 +14,8 @@ spec fn total_shortfall(key: Str, weeks: [Week], plans: [Plan]) -> Int {
   last = plans.last() else return 0
   week = weeks.get(plans.size - 1) else return 0
   total_shortfall(key, weeks, plans[..plans.size - 1])
-    + shortfall_of(key, week.pantries, last.chilled, week.pantries.size)
-    + shortfall_of(key, week.pantries, last.dry, week.pantries.size)
+    + shortfall_of(key, week.pantries, last.chilled.portions, week.pantries.size)
+    + shortfall_of(key, week.pantries, last.dry.portions, week.pantries.size)
 }
 
 // Plans the weeks from the first one on, each with the ledger that the one before it left.
@@ -40,16 +40,16 @@ pub fn plan_weeks(weeks: [Week], roster: [Text]) -> List<Plan> {
 
     planned = plan(week.stock, week.pantries, ledger)
     spec before = balances(ledger, roster)
-    spec between = after_round(before, roster, week.pantries, planned.chilled)
-    spec after = after_round(between, roster, week.pantries, planned.dry)
+    spec between = after_round(before, roster, week.pantries, planned.chilled.portions)
+    spec after = after_round(between, roster, week.pantries, planned.dry.portions)
     spec owed = week.pantries.map(pantry => ledger.owed(pantry.name.key))
     spec owed_between = range_list(0, week.pantries.size).map(j => {
-      ledger.owed(week.pantries[j].name.key) + shortfall(planned.chilled, j)
+      ledger.owed(week.pantries[j].name.key) + shortfall(planned.chilled.portions, j)
     })
 
-    proof round_is_fair(before, roster, week.pantries, planned.chilled, owed)
+    proof round_is_fair(before, roster, week.pantries, planned.chilled.portions, owed)
     proof drift.stay_close(before, between)
-    proof round_is_fair(between, roster, week.pantries, planned.dry, owed_between)
+    proof round_is_fair(between, roster, week.pantries, planned.dry.portions, owed_between)
     proof drift.stay_close(between, after)
     prove balances(planned.next_ledger, roster) == after
 

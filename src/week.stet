@@ -1,6 +1,7 @@
 // Plans a whole week: the chilled cases, then the dry ones, and the ledger for next week.
 import ./division {
-  Division, Placement, accounts_for, has_parts, mixes_evenly, sent_to, takes_turns,
+  Division, Placement, Portion, Portions, accounts_for, has_parts, mixes_evenly, sent_to,
+  serves_most_owed, shortfall, takes_turns,
 }
 import ./drift
 import ./gifts { Delivery, Gift, chilled_to }
@@ -26,13 +27,8 @@ pub spec fn are_listed_once(pantries: [Pantry]) -> Bool {
   }
 }
 
-// How much less than its share pantry j is sent, in millionths of a case.
-spec fn shortfall(kind: Division, j: Int) -> Int {
-  (kind.portions.get(j)?.share else 0) - sent_to(kind.placements, j) * one_case
-}
-
-// The same for the pantry with this key among the first `count`, or 0 if there's none.
-spec fn shortfall_of(key: Str, pantries: [Pantry], kind: Division, count: Int) -> Int {
+// The shortfall of the pantry with this key among the first `count`, or 0 if there's none.
+spec fn shortfall_of(key: Str, pantries: [Pantry], kind: [Portion], count: Int) -> Int {
   range_list(0, count).sum(j => {
     if pantries.get(j) is some(pantry) and pantry.name.key == key { shortfall(kind, j) } else { 0 }
   })
@@ -43,20 +39,6 @@ spec fn is_shared_by_need(kind: Division, lots: [Lot], takers: [Taker]) -> Bool 
   placed = lots.sum(lot => lot.cases) - kind.placements.sum(placement => placement.unplaced)
   shares.follow_need(kind.portions.map(portion => portion.share), takers)
     and kind.portions.sum(portion => portion.share) == placed * one_case
-}
-
-// Nobody is rounded down so that a leftover case can go to a pantry that would be owed less without
-// it, or would be owed the same and is listed later. `owed` has each pantry's balance beforehand.
-spec fn serves_most_owed(kind: Division, owed: [Int]) -> Bool {
-  every winner in 0..owed.size {
-    every loser in 0..owed.size {
-      if shortfall(kind, winner) < 0 and shortfall(kind, loser) > 0 {
-        winner_owed = owed[winner] + shortfall(kind, winner) + one_case
-        loser_owed = owed[loser] + shortfall(kind, loser)
-        winner_owed > loser_owed or winner_owed == loser_owed and winner < loser
-      }
-    }
-  }
 }
 
 // What each pantry is owed of each lot's item.
@@ -203,91 +185,62 @@ pub fn plan(stock: Stock, pantries: [Pantry], ledger: Ledger) -> Plan {
   }
 
   // Leftovers go by the ledger, and for the dry ones, by this week's chilled rounding as well.
-  claim serves_most_owed(result.chilled, pantries.map(pantry => ledger.owed(pantry.name.key)))
-  claim serves_most_owed(result.dry, range_list(0, pantries.size).map(j => {
-    ledger.owed(pantries[j].name.key) + shortfall(result.chilled, j)
-  }))
+  spec balances_before = pantries.map(pantry => ledger.owed(pantry.name.key))
+  spec rounded = round_shares(stock.chilled, stock.dry, cold_room, balances_before)
+  claim serves_most_owed(rounded.chilled, balances_before)
+  claim serves_most_owed(rounded.dry, owed_after(balances_before, rounded.chilled))
 
-  // How many cases each pantry gets is decided without looking at the items' balances.
-  claim result.chilled.portions == division.apportion(
-    stock.chilled.map(lot => lot.cases),
-    cold_room,
-    pantries.map(pantry => ledger.owed(pantry.name.key)),
-  )
-
-  claim result.dry.portions == division.apportion(
-    stock.dry.map(lot => lot.cases),
-    with_room_for(stock.dry, pantries),
-    result.chilled.portions.map(portion => portion.owed),
-  )
-
-  // Nothing else about the reserved cases has a say in the shared ones.
+  // How many cases each pantry gets is decided without looking at the items' balances, and nothing
+  // else about the reserved cases has a say in the shared ones.
   claim result.chilled == division.divide(
     stock.chilled.map(lot => lot.cases),
-    cold_room,
-    pantries.map(pantry => ledger.owed(pantry.name.key)),
+    result.chilled.portions,
     item_balances(ledger, :chilled, stock.chilled, pantries),
   )
 
   claim result.dry == division.divide(
     stock.dry.map(lot => lot.cases),
-    with_room_for(stock.dry, pantries),
-    result.chilled.portions.map(portion => portion.owed),
+    result.dry.portions,
     item_balances(ledger, :dry, stock.dry, pantries),
   )
 
+  claim result.chilled.portions == rounded.chilled and result.dry.portions == rounded.dry
+
   // Rounding costs or gains a pantry less than a case of each kind.
   claim every j in 0..pantries.size {
-    shortfall(result.chilled, j).abs() < one_case and shortfall(result.dry, j).abs() < one_case
+    shortfall(result.chilled.portions, j).abs() < one_case
+      and shortfall(result.dry.portions, j).abs() < one_case
   }
 
   // One pantry's gain is another's loss.
-  claim range_list(0, pantries.size).sum(j => shortfall(result.chilled, j)) == 0
-  claim range_list(0, pantries.size).sum(j => shortfall(result.dry, j)) == 0
+  claim range_list(0, pantries.size).sum(j => shortfall(result.chilled.portions, j)) == 0
+  claim range_list(0, pantries.size).sum(j => shortfall(result.dry.portions, j)) == 0
 
   // Each balance changes by just its rounding, so a pantry that's away keeps its balance.
   claim every key: Text {
     result.next_ledger.owed(key)
       == ledger.owed(key)
-        + shortfall_of(key, pantries, result.chilled, pantries.size)
-        + shortfall_of(key, pantries, result.dry, pantries.size)
+        + shortfall_of(key, pantries, result.chilled.portions, pantries.size)
+        + shortfall_of(key, pantries, result.dry.portions, pantries.size)
   }
 
   (deliveries, space_left) = gifts.deliver(stock.gifts, pantries)
   owed = pantries.map(pantry => ledger.owed(pantry.name.key))
+  portions = round_shares(stock.chilled, stock.dry, with_cold_room(pantries, space_left), owed)
   chilled = division.divide(
     stock.chilled.map(lot => lot.cases),
-    with_cold_room(pantries, space_left),
-    owed,
+    portions.chilled,
     item_balances(ledger, :chilled, stock.chilled, pantries),
   )
 
-  prove every j, portion in chilled.portions { portion.cases <= space_left[j] }
-
-  // Any pantry has room for all of the dry cases. This week's chilled rounding already counts.
-  dry_lots: List<Int> = stock.dry.map(lot => lot.cases)
-  spec dry_cases = dry_lots.sum()
-  dry_takers = with_room_for(stock.dry, pantries)
   dry = division.divide(
-    dry_lots,
-    dry_takers,
-    chilled.portions.map(portion => portion.owed),
+    stock.dry.map(lot => lot.cases),
+    portions.dry,
     item_balances(ledger, :dry, stock.dry, pantries),
   )
-  prove dry_takers.sum(taker => taker.need) == all_need and dry_cases == all_dry
-  prove if all_need > 0 { dry.placements.sum(placement => placement.unplaced) == 0 }
-  prove if all_need > 0 {
-    dry.portions.map(portion => portion.share).sum() == dry_cases * one_case
-  }
 
-  proof shares.in_proportion_given_room(
-    dry.portions.map(portion => portion.share),
-    dry_takers,
-    dry_cases,
-  )
-
-  proof shortfalls_cancel(chilled, owed)
-  proof shortfalls_cancel(dry, chilled.portions.map(portion => portion.owed))
+  proof shortfalls_cancel(portions.chilled)
+  proof shortfalls_cancel(portions.dry)
 
   var next_ledger = ledger
   for j, pantry in pantries {
@@ -295,11 +248,11 @@ pub fn plan(stock: Stock, pantries: [Pantry], ledger: Ledger) -> Plan {
     invariant every key: Text {
       next_ledger.owed(key)
         == ledger.owed(key)
-          + shortfall_of(key, pantries, chilled, j)
-          + shortfall_of(key, pantries, dry, j)
+          + shortfall_of(key, pantries, portions.chilled, j)
+          + shortfall_of(key, pantries, portions.dry, j)
     }
 
-    next_ledger.credit(pantry.name, dry.portions[j].owed - owed[j])
+    next_ledger.credit(pantry.name, portions.chilled[j].shortfall() + portions.dry[j].shortfall())
   }
 
   credit_items(edit next_ledger, :chilled, stock.chilled, pantries, chilled)
@@ -328,8 +281,10 @@ pub proof fn item_balances_leave_totals_alone(
       prove first.chilled.portions == second.chilled.portions
         and first.dry.portions == second.dry.portions
       prove every key: Text { first.next_ledger.owed(key) == second.next_ledger.owed(key) } by {
-        shortfalls_agree(key, pantries, first.chilled, second.chilled, pantries.size)
-        shortfalls_agree(key, pantries, first.dry, second.dry, pantries.size)
+        shortfalls_agree(
+          key, pantries, first.chilled.portions, second.chilled.portions, pantries.size,
+        )
+        shortfalls_agree(key, pantries, first.dry.portions, second.dry.portions, pantries.size)
       }
     }
   }
@@ -364,9 +319,25 @@ fn with_cold_room(pantries: [Pantry], space_left: [Size]) -> List<Taker> {
   List.filled_by(pantries.size, j => Taker { need: pantries[j].need, room: space_left[j] })
 }
 
-fn with_room_for(lots: [Lot], pantries: [Pantry]) -> List<Taker> {
-  all = lots.sum(lot => lot.cases)
-  pantries.map(pantry => Taker { need: pantry.need, room: all })
+spec fn owed_after(owed: [Int], kind: [Portion]) -> [Int] {
+  range_list(0, owed.size).map(j => owed[j] + shortfall(kind, j))
+}
+
+// Rounds the chilled shares and then the dry ones, by each pantry's overall balance.
+fn round_shares(chilled_lots: [Lot], dry_lots: [Lot], cold_room: [Taker], owed: [Int]) -> Portions {
+  require owed.size == cold_room.size
+
+  chilled = division.apportion(chilled_lots.sum(lot => lot.cases), cold_room, owed)
+
+  // Any pantry has room for all of the dry cases. This week's chilled rounding already counts.
+  all_dry = dry_lots.sum(lot => lot.cases)
+  dry = division.apportion(
+    all_dry,
+    cold_room.map(taker => Taker { need: taker.need, room: all_dry }),
+    List.filled_by(owed.size, j => owed[j] + chilled[j].shortfall()),
+  )
+
+  Portions { chilled, dry }
 }
 
 fn item_balances(

@@ -1,15 +1,14 @@
 // Why each half of a week's plan is a fair round, in the sense that the module drift needs.
 part of week
 
-proof fn shortfalls_cancel(kind: Division, owed: [Int]) {
-  require kind.portions.size == owed.size, kind.portions.sum(portion => portion.owed) == owed.sum()
-  require every j, portion in kind.portions { portion.owed == owed[j] + shortfall(kind, j) }
-  claim range_list(0, owed.size).sum(j => shortfall(kind, j)) == 0
+proof fn shortfalls_cancel(kind: [Portion]) {
+  claim range_list(0, kind.size).sum(j => shortfall(kind, j))
+    == kind.sum(portion => portion.share) - kind.sum(portion => portion.cases) * one_case
 }
 
 spec fn balances(ledger: Ledger, roster: [Text]) -> [Int] { roster.map(key => ledger.owed(key)) }
 
-spec fn after_round(before: [Int], roster: [Text], pantries: [Pantry], kind: Division) -> [Int] {
+spec fn after_round(before: [Int], roster: [Text], pantries: [Pantry], kind: [Portion]) -> [Int] {
   range_list(0, roster.size)
     .map(i => (before.get(i) else 0) + shortfall_of(roster[i], pantries, kind, pantries.size))
 }
@@ -28,7 +27,7 @@ proof fn round_is_fair(
   before: [Int],
   roster: [Text],
   pantries: [Pantry],
-  kind: Division,
+  kind: [Portion],
   owed: [Int],
 ) {
   require are_listed_once(pantries), is_on_roster(pantries, roster)
@@ -59,7 +58,7 @@ proof fn round_is_fair(
   }
 }
 
-proof fn shortfall_by_key(key: Str, pantries: [Pantry], kind: Division, count: Int) {
+proof fn shortfall_by_key(key: Str, pantries: [Pantry], kind: [Portion], count: Int) {
   require are_listed_once(pantries), 0 <= count <= pantries.size
   claim every j in 0..count {
     if pantries[j].name.key == key {
@@ -74,7 +73,7 @@ proof fn shortfall_by_key(key: Str, pantries: [Pantry], kind: Division, count: I
   if count > 0 { shortfall_by_key(key, pantries, kind, count - 1) }
 }
 
-proof fn shortfalls_add_up(roster: [Text], pantries: [Pantry], kind: Division, count: Int) {
+proof fn shortfalls_add_up(roster: [Text], pantries: [Pantry], kind: [Portion], count: Int) {
   require is_on_roster(pantries, roster), 0 <= count <= pantries.size
   claim roster.sum(key => shortfall_of(key, pantries, kind, count))
     == range_list(0, count).sum(j => shortfall(kind, j))
@@ -85,7 +84,7 @@ proof fn shortfalls_add_up(roster: [Text], pantries: [Pantry], kind: Division, c
   }
 }
 
-proof fn one_more_pantry(roster: [Text], pantries: [Pantry], kind: Division, j: Int) {
+proof fn one_more_pantry(roster: [Text], pantries: [Pantry], kind: [Portion], j: Int) {
   require 0 <= j < pantries.size
   claim roster.sum(key => shortfall_of(key, pantries, kind, j + 1))
     == roster.sum(key => shortfall_of(key, pantries, kind, j))
@@ -97,8 +96,8 @@ proof fn one_more_pantry(roster: [Text], pantries: [Pantry], kind: Division, j: 
 proof fn shortfalls_agree(
   key: Str,
   pantries: [Pantry],
-  one: Division,
-  other: Division,
+  one: [Portion],
+  other: [Portion],
   count: Int,
 ) {
   require 0 <= count, every j in 0..count { shortfall(one, j) == shortfall(other, j) }
