@@ -11,7 +11,9 @@ None.
 4. A pantry gets its share by need, rounded up or down to a whole case, of the shared chilled cases
    and of the dry ones. What a full refrigerator can't take is shared among the others, also by need.
 5. A leftover case goes to the pantry that is owed most overall, of those whose share has a fraction,
-   so a tiny pantry still gets its turn. A tie goes to the one that's listed first that week.
+   so a tiny pantry still gets its turn. A tie goes to the one that's listed first that week. Those
+   that had one share rounded up and the other down then trade, so that their chilled leftovers go to
+   those of them that would otherwise be owed most chilled, and the rest get the dry ones.
 6. The ledger records what each pantry gained or lost by rounding, and nothing else. No balance is
    forgotten, even in a week that its pantry misses.
 7. A run never damages the files that it reads, and running it twice doesn't count a week twice.
@@ -25,7 +27,7 @@ None.
 11. Every ledger that an earlier version could open still opens, with no balance lost, unless it has
     a column headed `owed_chilled`, or like an item's, that's repeated or holds a bad number.
 12. Taking turns at items never changes how many chilled or dry cases a pantry gets, or its overall
-    balance.
+    or chilled balance.
 13. Each pantry gets its part of each shared item, rounded up or down, and no other such plan puts the
     leftovers where they're more owed. The unplaced cases have parts too, and count as owed 0. Of
     plans that tie, the first-listed pantry gets the most of the first-listed item, then of the next
@@ -33,9 +35,13 @@ None.
 14. An item balance changes only by the part, to the nearest millionth, less what's sent. None is
     forgotten, however long the pantry or the item is away.
 15. A reserved case is never sent to another pantry.
-16. No reserved case is counted in a balance, overall or of an item.
+16. No reserved case is counted in a balance, whether overall, chilled or of an item.
 17. Shared cases are divided just as if each refrigerator were smaller by the gifts in it. So gifts
     that leave room for every usual share change no share or balance.
+18. Trading chilled for dry never changes a pantry's total cases or its overall balance, and never
+    overfills a refrigerator.
+19. A chilled balance changes only by the chilled share, less the shared chilled cases that are sent.
+    None is forgotten, however long the pantry is away.
 
 ## Reserved cases
 - A row of the cases whose `reserved_for` names a pantry goes to it, on top of its share. With a blank
@@ -59,6 +65,9 @@ None.
 - Food that's missed for lack of refrigerator space earns no credit, in dry cases or in later weeks.
 - A pantry catches up only by having its share rounded up, so by less than a case of each kind in a
   week, however much it's owed.
+- A share that's a whole number is rounded neither up nor down, so its pantry doesn't trade that week.
+- The report doesn't show chilled balances, or that there was a trade. Its table has the cases as
+  they're sent. Like any heading, `owed_chilled` is read wherever it is, and as `Owed Chilled` too.
 - The ledger has a column for each item in which anyone's balance isn't 0. Columns keep their order,
   and new ones follow in packing-list order. A blank cell or a missing column means 0.
 - A ledger heading is an item's if it's `chilled` or `dry`, a colon and a name, with or without

@@ -841,3 +841,89 @@ test "a pantry has no share of milk if a gift fills its refrigerator" with scena
     )
   })
 }
+
+test "a pantry that had the dry leftover one week has the chilled one the next" with scenarios {
+  with_tool(() => {
+    write_file("cases", "item,cases,chilled\nMilk,10,yes\nRice,10,no\n")
+    write_file("pantries", "pantry,need,fridge_space\nOak,95,30\nTiny,5,5\n")
+    expect_report(
+      "cases pantries --first-week --out 1",
+      """
+        Oak: 19 cases
+            10  Milk (chilled)
+             9  Rice
+
+        Tiny: 1 case
+             1  Rice
+
+                      Fridge  Chilled  Chilled    Dry   Dry    Owed  Owed
+        Pantry  Need   space    share     sent  share  sent  before   now
+        Oak       95      30     9.50       10   9.50     9    0.00  0.00
+        Tiny       5       5     0.50        0   0.50     1    0.00  0.00
+
+        20 cases donated: 20 sent, 0 unplaced.
+
+        """,
+    )
+    expect read_file("1")
+      == "pantry,owed,owed_chilled\n\"Oak\",\"0.000000\",\"-0.500000\"\nTiny,0.000000,0.500000\n"
+    expect_report(
+      "cases pantries --ledger 1 --out 2",
+      """
+        Oak: 19 cases
+             9  Milk (chilled)
+            10  Rice
+
+        Tiny: 1 case
+             1  Milk (chilled)
+
+                      Fridge  Chilled  Chilled    Dry   Dry    Owed  Owed
+        Pantry  Need   space    share     sent  share  sent  before   now
+        Oak       95      30     9.50        9   9.50    10    0.00  0.00
+        Tiny       5       5     0.50        1   0.50     0    0.00  0.00
+
+        20 cases donated: 20 sent, 0 unplaced.
+
+        """,
+    )
+    expect read_file("2") == "pantry,owed\nOak,0.000000\nTiny,0.000000\n"
+  })
+}
+
+test "only a pantry with a leftover can trade, and an absent one keeps its balance" with scenarios {
+  with_tool(() => {
+    write_file("cases", "item,cases,chilled\nMilk,1,yes\nRice,2,no\n")
+    write_file("pantries", "pantry,need,fridge_space\nOak,40,9\nElm,30,9\nAsh,10,9\nHope,20,0\n")
+    write_file(
+      "last",
+      "pantry,owed,owed_chilled\nOak,0.1,-1.5\nElm,0.1,0.25\nAsh,-0.4,2\nHope,0.2,\nPine,0,-0.75\n",
+    )
+    expect_report(
+      "cases pantries --ledger last --out next",
+      """
+        Oak: 1 case
+             1  Rice
+
+        Elm: 1 case
+             1  Milk (chilled)
+
+        Ash: 0 cases
+
+        Hope: 1 case
+             1  Rice
+
+                      Fridge  Chilled  Chilled    Dry   Dry    Owed   Owed
+        Pantry  Need   space    share     sent  share  sent  before    now
+        Oak       40       9     0.50        0   0.80     1    0.10   0.40
+        Elm       30       9     0.38        1   0.60     0    0.10   0.08
+        Ash       10       9     0.13        0   0.20     0   -0.40  -0.08
+        Hope      20       0     0.00        0   0.40     1    0.20  -0.40
+
+        3 cases donated: 3 sent, 0 unplaced.
+
+        """,
+    )
+    expect read_file("next") is some(saved)
+      and saved.ends_with("\n\"Pine\",\"0.000000\",\"-0.750000\"\n")
+  })
+}

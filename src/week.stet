@@ -8,6 +8,7 @@ import ./gifts { Delivery, Gift, chilled_to }
 import ./ledger { Item, Ledger, Name, Storage }
 import ./rounding
 import ./shares { Taker, Weight, one_case }
+import ./trading
 
 part history, proofs/week
 
@@ -190,8 +191,15 @@ pub fn plan(stock: Stock, pantries: [Pantry], ledger: Ledger) -> Plan {
   claim serves_most_owed(rounded.chilled, balances_before)
   claim serves_most_owed(rounded.dry, owed_after(balances_before, rounded.chilled))
 
+  // Pantries then trade chilled leftovers for dry ones, which changes nobody's total.
+  spec chilled_before = pantries.map(pantry => ledger.owed_chilled(pantry.name.key))
+  spec traded = Portions { chilled: result.chilled.portions, dry: result.dry.portions }
+  claim trading.is_even_trade(rounded, traded)
+  claim trading.serves_most_owed_chilled(traded, chilled_before)
+
   // How many cases each pantry gets is decided without looking at the items' balances, and nothing
   // else about the reserved cases has a say in the shared ones.
+  claim traded == trading.trade(rounded, chilled_before)
   claim result.chilled == division.divide(
     stock.chilled.map(lot => lot.cases),
     result.chilled.portions,
@@ -203,8 +211,6 @@ pub fn plan(stock: Stock, pantries: [Pantry], ledger: Ledger) -> Plan {
     result.dry.portions,
     item_balances(ledger, :dry, stock.dry, pantries),
   )
-
-  claim result.chilled.portions == rounded.chilled and result.dry.portions == rounded.dry
 
   // Rounding costs or gains a pantry less than a case of each kind.
   claim every j in 0..pantries.size {
@@ -224,9 +230,19 @@ pub fn plan(stock: Stock, pantries: [Pantry], ledger: Ledger) -> Plan {
         + shortfall_of(key, pantries, result.dry.portions, pantries.size)
   }
 
+  claim every key: Text {
+    result.next_ledger.owed_chilled(key)
+      == ledger.owed_chilled(key)
+        + shortfall_of(key, pantries, result.chilled.portions, pantries.size)
+  }
+
   (deliveries, space_left) = gifts.deliver(stock.gifts, pantries)
   owed = pantries.map(pantry => ledger.owed(pantry.name.key))
-  portions = round_shares(stock.chilled, stock.dry, with_cold_room(pantries, space_left), owed)
+  portions = trading.trade(
+    round_shares(stock.chilled, stock.dry, with_cold_room(pantries, space_left), owed),
+    pantries.map(pantry => ledger.owed_chilled(pantry.name.key)),
+  )
+
   chilled = division.divide(
     stock.chilled.map(lot => lot.cases),
     portions.chilled,
@@ -252,7 +268,13 @@ pub fn plan(stock: Stock, pantries: [Pantry], ledger: Ledger) -> Plan {
           + shortfall_of(key, pantries, portions.dry, j)
     }
 
+    invariant every key: Text {
+      next_ledger.owed_chilled(key)
+        == ledger.owed_chilled(key) + shortfall_of(key, pantries, portions.chilled, j)
+    }
+
     next_ledger.credit(pantry.name, portions.chilled[j].shortfall() + portions.dry[j].shortfall())
+    next_ledger.credit_chilled(pantry.name, portions.chilled[j].shortfall())
   }
 
   credit_items(edit next_ledger, :chilled, stock.chilled, pantries, chilled)
@@ -268,6 +290,7 @@ pub proof fn item_balances_leave_totals_alone(
   other: Ledger,
 ) {
   require every key: Text { one.owed(key) == other.owed(key) }
+  require every key: Text { one.owed_chilled(key) == other.owed_chilled(key) }
   claim if plan(stock, pantries, one) returns first {
     if plan(stock, pantries, other) returns second {
       first.chilled.portions == second.chilled.portions
@@ -363,6 +386,7 @@ fn credit_items(
   kind: Division,
 ) {
   claim every key: Text { ledger.owed(key) == (old ledger).owed(key) }
+  claim every key: Text { ledger.owed_chilled(key) == (old ledger).owed_chilled(key) }
   claim every item: Item, key: Text {
     ledger.owed_of(item, key)
       == (old ledger).owed_of(item, key)
@@ -375,6 +399,7 @@ fn credit_items(
 
   for i, lot in lots {
     invariant every key: Text { ledger.owed(key) == (old ledger).owed(key) }
+    invariant every key: Text { ledger.owed_chilled(key) == (old ledger).owed_chilled(key) }
     invariant every item: Item, key: Text {
       ledger.owed_of(item, key)
         == (old ledger).owed_of(item, key)
@@ -392,6 +417,7 @@ fn credit_items(
 
 fn credit_lot(edit ledger: Ledger, item: Item, pantries: [Pantry], placement: Placement) {
   claim every key: Text { ledger.owed(key) == (old ledger).owed(key) }
+  claim every key: Text { ledger.owed_chilled(key) == (old ledger).owed_chilled(key) }
   claim every other: Item, key: Text {
     ledger.owed_of(other, key)
       == (old ledger).owed_of(other, key)

@@ -321,3 +321,27 @@ test "two pantries that come every week each stay within two cases of their shar
     expect (rice * all_need - weeks * dry * pantries[0].need).abs() < 2 * all_need
   }
 }
+
+test "trading never changes a pantry's total or its overall balance, or overfills a refrigerator" (
+  chilled: Small,
+  dry: Small,
+  drawn: [(Few, Small, Few, i32, i32); 4],
+) {
+  var stock = stock_of(chilled, dry), pantries = List<Pantry>(), plain = Ledger(), full = Ledger()
+  for j, (need, space, given, owed, owed_chilled) in drawn {
+    pantries.push(pantry("{j}", need + 1, space))
+    stock.gifts.push(milk_for("{j}", given))
+    plain.credit(Name("{j}"), owed)
+    full.credit(Name("{j}"), owed)
+    full.credit_chilled(Name("{j}"), owed_chilled)
+  }
+
+  (first, second) = (plan(stock, pantries, plain), plan(stock, pantries, full))
+  for j, listed in pantries {
+    milk = second.chilled.placements[0].sent[j]
+    expect milk + second.dry.placements[0].sent[j]
+      == first.chilled.placements[0].sent[j] + first.dry.placements[0].sent[j]
+    expect second.next_ledger.owed("{j}") == first.next_ledger.owed("{j}")
+    expect milk + second.deliveries[j].sent <= listed.fridge_space
+  }
+}

@@ -26,8 +26,16 @@ def read_item_balances(path):
     return {
         heading: Counter({row[0]: int(row[at].lstrip("'").replace(".", "")) for row in rows})
         for at, heading in enumerate(headings)
-        if at >= 2
+        if at >= 2 and (at, heading) != (2, "owed_chilled")
     }
+
+
+def read_chilled_balances(path):
+    with open(path) as file:
+        rows = list(csv.DictReader(file))
+    column = {row["pantry"]: Fraction(row["owed_chilled"].lstrip("'")) for row in rows if "owed_chilled" in row}
+    assert not column or any(column.values())
+    return Counter(column)
 
 
 def run(lots, gifts, pantries, is_first):
@@ -121,26 +129,51 @@ def check_gifts(gifts, pantries, reserved):
     return left
 
 
-def check_exactly(lots, pantries, spaces, before, lists, table, after):
-    """Keeps shares to a millionth, as NOTES.md says, which leaves one right answer even in a tie."""
+def traded(shares, sent, owed_chilled):
+    """Shares the leftovers out again among those that had one share rounded up and the other down."""
+    gains = {kind: {name: sent[kind][name] - shares[kind][name] for name in sent[kind]} for kind in sent}
+    traders = [name for name in gains["yes"] if gains["yes"][name] * gains["no"][name] < 0]
+    held = sum(gains["yes"][name] > 0 for name in traders)
+    result = {kind: dict(sent[kind]) for kind in sent}
+    # The sort keeps those that tie in their order.
+    for place, name in enumerate(sorted(traders, key=lambda name: -owed_chilled[name] - shares["yes"][name] % 1)):
+        result["yes"][name] = shares["yes"][name] // 1 + (place < held)
+        result["no"][name] = shares["no"][name] // 1 + (place >= held)
+    return result
+
+
+def check_exactly(lots, pantries, spaces, before, chilled_before, lists, table, after):
+    """Keeps shares to a millionth, as NOTES.md says, which leaves one right answer even in a tie.
+    Returns each kind's cases for each pantry as they were before any trade."""
     owed = dict(before or {})
     needs = {name: need for name, need, _ in pantries}
-    rows = {name: [need, space] for name, need, space in pantries}
+    stocks, shares, untraded = {}, {}, {}
     for kind in ["yes", "no"]:
-        stock = {item: cases for item, cases, chilled in lots if chilled == kind}
-        total = sum(stock.values())
+        stocks[kind] = {item: cases for item, cases, chilled in lots if chilled == kind}
+        total = sum(stocks[kind].values())
         rooms = spaces if kind == "yes" else dict.fromkeys(needs, total)
-        shares = to_millionths(exact_shares(total, needs, rooms))
-        for name, sent in rounded(shares, owed).items():
-            assert sum(lists[name][item] for item in stock) == sent, (name, lots, pantries, before)
-            owed[name] = owed.get(name, 0) + shares[name] - sent
-            rows[name] += [shares[name], sent]
+        shares[kind] = to_millionths(exact_shares(total, needs, rooms))
+        untraded[kind] = rounded(shares[kind], owed)
+        for name, sent in untraded[kind].items():
+            owed[name] = owed.get(name, 0) + shares[kind][name] - sent
 
+    rows = {name: [need, space] for name, need, space in pantries}
+    owed_chilled = Counter(chilled_before)
+    for kind, cases in traded(shares, untraded, chilled_before).items():
+        for name, sent in cases.items():
+            assert sum(lists[name][item] for item in stocks[kind]) == sent, (name, lots, pantries, before)
+            rows[name] += [shares[kind][name], sent]
+            if kind == "yes":
+                owed_chilled[name] += shares[kind][name] - sent
+
+    saved = read_chilled_balances("last.csv")
+    assert all(saved[name] == owed_chilled[name] for name in {*saved, *owed_chilled})
     assert after == owed and list(table) == list(rows)
     for name, row in rows.items():
         row += [(before or {}).get(name, 0), owed[name]]
         assert len(table[name]) == len(row)
         assert all(abs(shown - number) <= Fraction(1, 200) for shown, number in zip(table[name], row))
+    return untraded
 
 
 def check_no_better_way(cells):
@@ -206,10 +239,11 @@ def check_items(lots, pantries, before, lists, by_item, after):
 def check_week(lots, pantries, before, gifts=[]):
     """Runs one week on the ledger `before`, or none in the first week, and returns the new one."""
     items_before = {} if before is None else read_item_balances("last.csv")
+    chilled_before = Counter() if before is None else read_chilled_balances("last.csv")
     lists, reserved, table, by_item, after = run(lots, gifts, pantries, before is None)
     spaces = check_gifts(gifts, pantries, reserved)
     check_items(lots, pantries, items_before, lists, by_item, read_item_balances("last.csv"))
-    check_exactly(lots, pantries, spaces, before, lists, table, after)
+    untraded = check_exactly(lots, pantries, spaces, before, chilled_before, lists, table, after)
     owed = dict(before or {})
     needs = {name: need for name, need, _ in pantries}
     for item, cases, _ in lots:
@@ -224,10 +258,11 @@ def check_week(lots, pantries, before, gifts=[]):
             sent = sum(lists[name][item] for item in stock)
             assert sent <= rooms[name] and abs(sent - share) < 1
             assert all(abs(lists[name][item] * total - stock[item] * sent) <= total for item in stock)
-            owed[name] = owed.get(name, 0) + share - sent
-            if sent - share >= MILLIONTH:
+            gain = untraded[kind][name] - share
+            owed[name] = owed.get(name, 0) - gain
+            if gain >= MILLIONTH:
                 winners.append(owed[name] + 1)
-            if share - sent >= MILLIONTH:
+            if gain <= -MILLIONTH:
                 losers.append(owed[name])
 
         # A week has two shares for each pantry, and each is kept to a millionth.
@@ -314,3 +349,9 @@ for kind in ["yes", "no"]:
     # The same, with most of the cases reserved, for pantries that have room and one that hasn't.
     gifts = [["most", trillion // 4, kind, name] for name in "ABC"]
     check_week([["most", trillion // 4, kind]], pantries, None, gifts)
+
+# The largest chilled balances, which decide a trade.
+most = f"{trillion}.000000"
+write_csv("last.csv", "pantry,owed,owed_chilled", [["A", 0, f"-{most}"], ["B", 0, most]])
+lots = [["milk", trillion // 2 - 1, "yes"], ["rice", trillion // 2 - 1, "no"]]
+check_week(lots, [["A", 1, trillion], ["B", 1, trillion]], {"A": 0, "B": 0})
