@@ -32,6 +32,17 @@ pub spec fn are_rounded(portions: [Portion]) -> Bool {
     }
 }
 
+// Nobody gets more than it has room for, or anything without a need. And none of the cases is left
+// until every taker with a need is full.
+pub spec fn fill_room(portions: [Portion], cases: Int, takers: [Taker]) -> Bool {
+  placed = portions.sum(portion => portion.cases)
+  portions.size == takers.size and placed <= cases and every j, taker in takers {
+    portions[j].share <= taker.room * one_case
+      and (if taker.need == 0 { portions[j].share == 0 })
+      and if taker.need > 0 and placed < cases { portions[j].share == taker.room * one_case }
+  }
+}
+
 // Nobody is rounded down so that a leftover case can go to a taker that would be owed less without
 // it, or would be owed the same and is listed later. `owed` has each one's balance beforehand.
 pub spec fn serves_most_owed(portions: [Portion], owed: [Int]) -> Bool {
@@ -95,19 +106,15 @@ pub spec fn takes_turns(kind: Division, lots: [Int], owed_of_lots: [List<Int>]) 
 pub fn apportion(cases: Size, takers: [Taker], owed: [Int]) -> List<Portion> {
   require owed.size == takers.size
   claim result.size == takers.size and are_rounded(result) and serves_most_owed(result, owed)
-  claim result.map(portion => portion.share) == shares.fair_shares(cases, takers).millionths
   claim shares.follow_need(result.map(portion => portion.share), takers)
-  claim every j, portion in result {
-    portion.share <= takers[j].room * one_case and if takers[j].need == 0 { portion.share == 0 }
+  claim fill_room(result, cases, takers)
+  claim if takers.any(taker => taker.need > 0 and taker.room >= cases) {
+    result.sum(portion => portion.cases) == cases
   }
 
-  // Nothing is left until every taker with a need is full.
-  spec placed = result.sum(portion => portion.cases)
-  claim placed <= cases and every j, taker in takers {
-    if taker.need > 0 and placed < cases { result[j].share == taker.room * one_case }
-  }
-
-  claim if takers.any(taker => taker.need > 0 and taker.room >= cases) { placed == cases }
+  // Room only has a say through the shares.
+  claim shares.fair_shares(cases, takers) returns _
+  claim result == round_to_cases(shares.fair_shares(cases, takers).millionths, owed)
 
   round_to_cases(shares.fair_shares(cases, takers).millionths, owed)
 }
@@ -132,6 +139,8 @@ pub fn divide(lots: [Int], portions: [Portion], owed_of_lots: [List<Int>]) -> Di
   claim every j, portion in portions { sent_to(result.placements, j) == portion.cases }
   claim result.placements.sum(placement => placement.unplaced)
     == lots.sum() - portions.sum(portion => portion.cases)
+  claim result.placements.any(placement => placement.unplaced > 0)
+    == (portions.sum(portion => portion.cases) < lots.sum())
 
   cases = portions.map(portion => portion.cases)
   unplaced = lots.sum() - cases.sum()

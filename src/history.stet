@@ -40,16 +40,29 @@ pub fn plan_weeks(weeks: [Week], roster: [Text]) -> List<Plan> {
 
     planned = plan(week.stock, week.pantries, ledger)
     spec before = balances(ledger, roster)
-    spec between = after_round(before, roster, week.pantries, planned.chilled.portions)
-    spec after = after_round(between, roster, week.pantries, planned.dry.portions)
     spec owed = week.pantries.map(pantry => ledger.owed(pantry.name.key))
-    spec owed_between = range_list(0, week.pantries.size).map(j => {
-      ledger.owed(week.pantries[j].name.key) + shortfall(planned.chilled.portions, j)
-    })
 
-    proof round_is_fair(before, roster, week.pantries, planned.chilled.portions, owed)
+    // Trading changes no overall balance, so it's enough to follow the two rounds before it.
+    spec rounded = round_shares(
+      week.stock.chilled,
+      week.stock.dry,
+      room_left(week.pantries, planned.deliveries),
+      owed,
+    )
+
+    spec between = after_round(before, roster, week.pantries, rounded.chilled)
+    spec after = after_round(between, roster, week.pantries, rounded.dry)
+    proof shortfalls_cancel(rounded.chilled)
+    proof shortfalls_cancel(rounded.dry)
+    proof round_is_fair(before, roster, week.pantries, rounded.chilled, owed)
     proof drift.stay_close(before, between)
-    proof round_is_fair(between, roster, week.pantries, planned.dry.portions, owed_between)
+    proof round_is_fair(
+      between,
+      roster,
+      week.pantries,
+      rounded.dry,
+      owed_after(owed, rounded.chilled),
+    )
     proof drift.stay_close(between, after)
     prove balances(planned.next_ledger, roster) == after
 

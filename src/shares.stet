@@ -1,7 +1,7 @@
 // Works out each pantry's fair share of some cases, before anything is rounded to whole cases.
 import ./rounding
 
-part proofs/shares
+part proofs/shares, proofs/spare_room
 
 // Shares and balances are counted in millionths of a case. Exact fractions would need a longer
 // denominator every week.
@@ -163,11 +163,20 @@ pub fn fair_shares(cases: Size, takers: [Taker]) -> Shares {
       < exact_share.unit
   }
 
+  claim is_rounding_of(result.millionths, exact_share)
+
   exact = exact_shares(cases, takers)
   amounts = exact.amounts.map(amount => amount * one_case)
   millionths = rounding.round_all(amounts, exact.unit, List.filled(takers.size, 0))
   prove millionths.sum() * exact.unit == exact.amounts.sum() * one_case
   prove millionths.sum() == (cases - exact.unplaced) * one_case
   prove are_at_rate(millionths, takers, exact.rate)
+  prove every i, amount in amounts {
+    left = gap(exact.amounts[i], exact.unit, millionths[i])
+    amount % exact.unit == if left < 0 { left + exact.unit } else { left }
+  } by {
+    remainder_is_gap(amount, exact.unit, millionths[i])
+  }
+
   Shares { millionths, unplaced: exact.unplaced }
 }

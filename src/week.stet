@@ -35,6 +35,14 @@ spec fn shortfall_of(key: Str, pantries: [Pantry], kind: [Portion], count: Int) 
   })
 }
 
+// Each pantry's need, and the refrigerator space that reserved cases leave it.
+spec fn room_left(pantries: [Pantry], deliveries: [Delivery]) -> [Taker] {
+  range_list(0, pantries.size).map(j => Taker {
+    need: pantries[j].need,
+    room: Size.of(pantries[j].fridge_space - chilled_to(deliveries, j)) else 0,
+  })
+}
+
 // The shares follow need as far as there's room, and add up to the cases that aren't unplaced.
 spec fn is_shared_by_need(kind: Division, lots: [Lot], takers: [Taker]) -> Bool {
   placed = lots.sum(lot => lot.cases) - kind.placements.sum(placement => placement.unplaced)
@@ -101,6 +109,7 @@ pub fn plan(stock: Stock, pantries: [Pantry], ledger: Ledger) -> Plan {
 
   // A reserved case goes to the pantry that it was given for. It's only unplaced if it's chilled,
   // and reserved cases alone fill that pantry's refrigerator.
+  claim result.deliveries == gifts.deliver(stock.gifts, pantries).0
   claim result.deliveries.size == stock.gifts.size
   claim every i, delivery in result.deliveries {
     gifts.is_delivery_of(delivery, stock.gifts[i], pantries)
@@ -163,7 +172,7 @@ pub fn plan(stock: Stock, pantries: [Pantry], ledger: Ledger) -> Plan {
   // Shares follow need. Refrigerator space limits the chilled ones, and has no say in the dry ones.
   spec all_dry = stock.dry.sum(lot => lot.cases)
   spec all_need = pantries.sum(pantry => pantry.need)
-  spec cold_room = with_cold_room(pantries, gifts.deliver(stock.gifts, pantries).1)
+  spec cold_room = room_left(pantries, result.deliveries)
   claim is_shared_by_need(result.chilled, stock.chilled, cold_room)
 
   claim every j, pantry in pantries {
@@ -188,6 +197,7 @@ pub fn plan(stock: Stock, pantries: [Pantry], ledger: Ledger) -> Plan {
   // Leftovers go by the ledger, and for the dry ones, by this week's chilled rounding as well.
   spec balances_before = pantries.map(pantry => ledger.owed(pantry.name.key))
   spec rounded = round_shares(stock.chilled, stock.dry, cold_room, balances_before)
+  claim round_shares(stock.chilled, stock.dry, cold_room, balances_before) returns _
   claim serves_most_owed(rounded.chilled, balances_before)
   claim serves_most_owed(rounded.dry, owed_after(balances_before, rounded.chilled))
 
@@ -196,6 +206,12 @@ pub fn plan(stock: Stock, pantries: [Pantry], ledger: Ledger) -> Plan {
   spec traded = Portions { chilled: result.chilled.portions, dry: result.dry.portions }
   claim trading.is_even_trade(rounded, traded)
   claim trading.serves_most_owed_chilled(traded, chilled_before)
+  claim every key: Text {
+    result.next_ledger.owed(key)
+      == ledger.owed(key)
+        + shortfall_of(key, pantries, rounded.chilled, pantries.size)
+        + shortfall_of(key, pantries, rounded.dry, pantries.size)
+  }
 
   // How many cases each pantry gets is decided without looking at the items' balances, and nothing
   // else about the reserved cases has a say in the shared ones.
@@ -238,10 +254,15 @@ pub fn plan(stock: Stock, pantries: [Pantry], ledger: Ledger) -> Plan {
 
   (deliveries, space_left) = gifts.deliver(stock.gifts, pantries)
   owed = pantries.map(pantry => ledger.owed(pantry.name.key))
-  portions = trading.trade(
-    round_shares(stock.chilled, stock.dry, with_cold_room(pantries, space_left), owed),
-    pantries.map(pantry => ledger.owed_chilled(pantry.name.key)),
-  )
+  takers = with_cold_room(pantries, space_left)
+  untraded = round_shares(stock.chilled, stock.dry, takers, owed)
+  portions = trading.trade(untraded, pantries.map(pantry => ledger.owed_chilled(pantry.name.key)))
+  spec all_chilled = stock.chilled.sum(lot => lot.cases)
+  prove stock.chilled.map(lot => lot.cases).sum() == all_chilled
+    and stock.dry.map(lot => lot.cases).sum() == all_dry
+  prove takers == room_left(pantries, deliveries) and takers.sum(taker => taker.need) == all_need
+  prove if pantries.any(pantry => pantry.need > 0) { all_need > 0 }
+  proof trade_keeps_room(untraded, portions, all_chilled, takers)
 
   chilled = division.divide(
     stock.chilled.map(lot => lot.cases),
@@ -254,6 +275,16 @@ pub fn plan(stock: Stock, pantries: [Pantry], ledger: Ledger) -> Plan {
     portions.dry,
     item_balances(ledger, :dry, stock.dry, pantries),
   )
+
+  prove is_shared_by_need(chilled, stock.chilled, takers)
+  prove every key: Text {
+    shortfall_of(key, pantries, portions.chilled, pantries.size)
+        + shortfall_of(key, pantries, portions.dry, pantries.size)
+      == shortfall_of(key, pantries, untraded.chilled, pantries.size)
+        + shortfall_of(key, pantries, untraded.dry, pantries.size)
+  } by {
+    trade_keeps_shortfalls(key, pantries, untraded, portions, pantries.size)
+  }
 
   proof shortfalls_cancel(portions.chilled)
   proof shortfalls_cancel(portions.dry)
@@ -301,6 +332,12 @@ pub proof fn item_balances_leave_totals_alone(
 
   if plan(stock, pantries, one) returns first {
     if plan(stock, pantries, other) returns second {
+      prove first.deliveries == second.deliveries
+      prove room_left(pantries, first.deliveries) == room_left(pantries, second.deliveries)
+      prove pantries.map(pantry => one.owed(pantry.name.key))
+        == pantries.map(pantry => other.owed(pantry.name.key))
+      prove pantries.map(pantry => one.owed_chilled(pantry.name.key))
+        == pantries.map(pantry => other.owed_chilled(pantry.name.key))
       prove first.chilled.portions == second.chilled.portions
         and first.dry.portions == second.dry.portions
       prove every key: Text { first.next_ledger.owed(key) == second.next_ledger.owed(key) } by {
@@ -313,24 +350,97 @@ pub proof fn item_balances_leave_totals_alone(
   }
 }
 
+// Two plans give out the shared cases in the same way, and leave the same balances.
+spec fn share_alike(one: Plan, other: Plan) -> Bool {
+  one.chilled == other.chilled
+    and one.dry == other.dry
+    and (every key: Text { one.next_ledger.owed(key) == other.next_ledger.owed(key) })
+    and (every key: Text {
+      one.next_ledger.owed_chilled(key) == other.next_ledger.owed_chilled(key)
+    })
+    and every item: Item, key: Text {
+      one.next_ledger.owed_of(item, key) == other.next_ledger.owed_of(item, key)
+    }
+}
+
 // If the reserved cases leave room for every usual share, before any rounding, the shared cases are
 // divided as if there were none, and every balance is the same too.
 pub proof fn gifts_that_fit_change_nothing(stock: Stock, pantries: [Pantry], ledger: Ledger) {
-  spec exact = shares.exact_shares(
-    stock.chilled.map(lot => lot.cases).sum(),
-    pantries.map(pantry => Taker { need: pantry.need, room: pantry.fridge_space }),
-  )
+  spec cases = stock.chilled.sum(lot => lot.cases)
+  spec all_space = pantries.map(pantry => Taker { need: pantry.need, room: pantry.fridge_space })
   claim if plan(Stock { ..stock, gifts: [] }, pantries, ledger) returns usual {
     if plan(stock, pantries, ledger) returns week {
+      exact = shares.exact_shares(cases, all_space)
       if every j, pantry in pantries {
         exact.amounts[j] <= (pantry.fridge_space - chilled_to(week.deliveries, j)) * exact.unit
       } {
-        week.chilled == usual.chilled
-          and week.dry == usual.dry
-          and (every key: Text { week.next_ledger.owed(key) == usual.next_ledger.owed(key) })
-          and every item: Item, key: Text {
-            week.next_ledger.owed_of(item, key) == usual.next_ledger.owed_of(item, key)
-          }
+        share_alike(week, usual)
+      }
+    }
+  }
+
+  if plan(Stock { ..stock, gifts: [] }, pantries, ledger) returns usual {
+    if plan(stock, pantries, ledger) returns week {
+      spec space_left = room_left(pantries, week.deliveries)
+      prove room_left(pantries, usual.deliveries) == all_space
+      spec exact = shares.exact_shares(cases, all_space)
+      if every j, pantry in pantries {
+        exact.amounts[j] <= (pantry.fridge_space - chilled_to(week.deliveries, j)) * exact.unit
+      } {
+        prove every j in 0..pantries.size { chilled_to(week.deliveries, j) >= 0 }
+        prove shares.still_fit(exact, all_space, space_left)
+        shares.spare_room_changes_nothing(cases, all_space, space_left)
+        spec owed = pantries.map(pantry => ledger.owed(pantry.name.key))
+        prove division.apportion(cases, space_left, owed)
+          == division.apportion(cases, all_space, owed)
+        spec dry_cases = stock.dry.sum(lot => lot.cases)
+        prove room_for(dry_cases, space_left) == room_for(dry_cases, all_space)
+        prove round_shares(stock.chilled, stock.dry, space_left, owed).chilled
+          == round_shares(stock.chilled, stock.dry, all_space, owed).chilled
+        prove round_shares(stock.chilled, stock.dry, space_left, owed)
+          == round_shares(stock.chilled, stock.dry, all_space, owed)
+        prove week.chilled == usual.chilled and week.dry == usual.dry
+      }
+    }
+  }
+}
+
+// Shared cases are divided just as if each refrigerator were smaller by the gifts in it.
+pub proof fn gifts_only_take_space(
+  stock: Stock,
+  pantries: [Pantry],
+  smaller: [Pantry],
+  ledger: Ledger,
+) {
+  require smaller.size == pantries.size
+  require every j, pantry in pantries {
+    smaller[j].name == pantry.name and smaller[j].need == pantry.need
+  }
+
+  claim if plan(stock, pantries, ledger) returns week {
+    if plan(Stock { ..stock, gifts: [] }, smaller, ledger) returns without {
+      if every j, pantry in pantries {
+        smaller[j].fridge_space == pantry.fridge_space - chilled_to(week.deliveries, j)
+      } {
+        week.chilled == without.chilled and week.dry == without.dry
+      }
+    }
+  }
+
+  if plan(stock, pantries, ledger) returns week {
+    if plan(Stock { ..stock, gifts: [] }, smaller, ledger) returns without {
+      if every j, pantry in pantries {
+        smaller[j].fridge_space == pantry.fridge_space - chilled_to(week.deliveries, j)
+      } {
+        prove room_left(pantries, week.deliveries) == room_left(smaller, without.deliveries)
+        prove pantries.map(pantry => ledger.owed(pantry.name.key))
+          == smaller.map(pantry => ledger.owed(pantry.name.key))
+        prove pantries.map(pantry => ledger.owed_chilled(pantry.name.key))
+          == smaller.map(pantry => ledger.owed_chilled(pantry.name.key))
+        prove owed_of_lots(ledger, :chilled, stock.chilled, pantries)
+          == owed_of_lots(ledger, :chilled, stock.chilled, smaller)
+        prove owed_of_lots(ledger, :dry, stock.dry, pantries)
+          == owed_of_lots(ledger, :dry, stock.dry, smaller)
       }
     }
   }
@@ -342,6 +452,10 @@ fn with_cold_room(pantries: [Pantry], space_left: [Size]) -> List<Taker> {
   List.filled_by(pantries.size, j => Taker { need: pantries[j].need, room: space_left[j] })
 }
 
+spec fn room_for(cases: Int, takers: [Taker]) -> [Taker] {
+  takers.map(taker => Taker { need: taker.need, room: Size.of(cases) else 0 })
+}
+
 spec fn owed_after(owed: [Int], kind: [Portion]) -> [Int] {
   range_list(0, owed.size).map(j => owed[j] + shortfall(kind, j))
 }
@@ -349,17 +463,47 @@ spec fn owed_after(owed: [Int], kind: [Portion]) -> [Int] {
 // Rounds the chilled shares and then the dry ones, by each pantry's overall balance.
 fn round_shares(chilled_lots: [Lot], dry_lots: [Lot], cold_room: [Taker], owed: [Int]) -> Portions {
   require owed.size == cold_room.size
+  spec dry_cases = dry_lots.sum(lot => lot.cases)
+  spec all_need = cold_room.sum(taker => taker.need)
+  claim result.chilled == division.apportion(chilled_lots.sum(lot => lot.cases), cold_room, owed)
+  claim result.dry == division.apportion(
+    dry_cases,
+    room_for(dry_cases, cold_room),
+    owed_after(owed, result.chilled),
+  )
+
+  claim division.apportion(chilled_lots.sum(lot => lot.cases), cold_room, owed) returns _
+  claim division.are_rounded(result.chilled) and division.are_rounded(result.dry)
+  claim division.fill_room(result.chilled, chilled_lots.sum(lot => lot.cases), cold_room)
+  claim shares.follow_need(result.chilled.map(portion => portion.share), cold_room)
+  claim result.dry.size == owed.size and result.dry.sum(portion => portion.cases) <= dry_cases
+  claim every j, taker in cold_room {
+    if taker.need == 0 { result.dry[j].share == 0 }
+  }
+
+  claim serves_most_owed(result.chilled, owed)
+  claim serves_most_owed(result.dry, owed_after(owed, result.chilled))
+  claim if all_need > 0 { result.dry.sum(portion => portion.cases) == dry_cases }
+  claim every j, taker in cold_room {
+    if all_need > 0 {
+      (result.dry[j].share * all_need - dry_cases * taker.need * one_case).abs() < all_need
+    }
+  }
 
   chilled = division.apportion(chilled_lots.sum(lot => lot.cases), cold_room, owed)
 
   // Any pantry has room for all of the dry cases. This week's chilled rounding already counts.
   all_dry = dry_lots.sum(lot => lot.cases)
-  dry = division.apportion(
-    all_dry,
-    cold_room.map(taker => Taker { need: taker.need, room: all_dry }),
-    List.filled_by(owed.size, j => owed[j] + chilled[j].shortfall()),
-  )
+  dry_room = cold_room.map(taker => Taker { need: taker.need, room: all_dry })
+  owed_between = List.filled_by(owed.size, j => owed[j] + chilled[j].shortfall())
+  dry = division.apportion(all_dry, dry_room, owed_between)
+  prove owed_between == owed_after(owed, chilled) and dry_room == room_for(all_dry, cold_room)
+  prove dry_room.sum(taker => taker.need) == all_need
+  prove if all_need > 0 {
+    dry.map(portion => portion.share).sum() == all_dry * one_case
+  }
 
+  proof shares.in_proportion_given_room(dry.map(portion => portion.share), dry_room, all_dry)
   Portions { chilled, dry }
 }
 

@@ -105,3 +105,35 @@ proof fn shortfalls_agree(
 
   if count > 0 { shortfalls_agree(key, pantries, one, other, count - 1) }
 }
+
+proof fn trade_keeps_shortfalls(
+  key: Str,
+  pantries: [Pantry],
+  before: Portions,
+  after: Portions,
+  count: Int,
+) {
+  require 0 <= count <= before.chilled.size, trading.is_even_trade(before, after)
+  claim shortfall_of(key, pantries, after.chilled, count)
+      + shortfall_of(key, pantries, after.dry, count)
+    == shortfall_of(key, pantries, before.chilled, count)
+      + shortfall_of(key, pantries, before.dry, count)
+
+  if count > 0 {
+    trade_keeps_shortfalls(key, pantries, before, after, count - 1)
+  }
+}
+
+// A share fits in a whole number of cases, so it still fits if a trade rounds it up.
+proof fn trade_keeps_room(before: Portions, after: Portions, cases: Int, takers: [Taker]) {
+  require trading.is_even_trade(before, after), division.fill_room(before.chilled, cases, takers)
+  require division.are_rounded(after.chilled)
+  claim after.chilled.map(portion => portion.share) == before.chilled.map(portion => portion.share)
+  claim every j, taker in takers {
+    after.chilled[j].cases <= taker.room
+      and (if taker.need == 0 { after.chilled[j].cases == 0 })
+      and if taker.need > 0 and after.chilled.sum(portion => portion.cases) < cases {
+        after.chilled[j].cases == taker.room
+      }
+  }
+}
