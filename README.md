@@ -1,8 +1,8 @@
 # Fair Share Case Allocator
 
 Divides a week's donated cases of food among pantries by need, within their refrigerator space. It
-prints who gets what, and writes a ledger of what each pantry gained or lost by rounding, overall
-and of each item, so that later weeks make up for it.
+prints who gets what, and writes a ledger of what each pantry gained or lost by rounding, overall,
+in chilled cases and of each item, so that later weeks make up for it.
 
 ## Running it
 Build it with `stet release -o out/fair-share`. Then, each week:
@@ -91,13 +91,20 @@ pantry's refrigerator space counts as what its reserved cases leave, and they ha
 2. Shares are rounded down. The leftover cases go, one each, to the pantries that would then be owed
    most, counting the ledger. A tie goes to the one that's listed first. A share that's already a
    whole number is never rounded up.
-3. A pantry's *part* of an item is the item's cases, times the cases of that storage that the pantry
+3. Pantries that had one share rounded up and the other down then trade. The chilled leftovers that
+   they hold go to those of them that would otherwise be owed most chilled, in a tie the first listed,
+   and the rest of them get the dry ones. Each week adds a pantry's chilled share to its chilled
+   balance, and subtracts the chilled cases that it's sent.
+4. A pantry's *part* of an item is the item's cases, times the cases of that storage that the pantry
    is sent, divided by all that were donated of that storage. The unplaced cases have parts too.
-4. Parts are rounded down. Of all the ways to place the remaining cases that meet every total, it
+5. Parts are rounded down. Of all the ways to place the remaining cases that meet every total, it
    takes the one where they're most owed, adding up what each pantry would otherwise be owed of that
    item. An unplaced case counts 0, and a whole part is never rounded up. In a tie, the first-listed
    pantry gets as much as it can of the first-listed item, then of the next, and so on down the
    pantries.
+
+Items that come in different weeks don't take turns with each other. If rice and diapers come in
+alternate weeks, a small pantry's turn can fall on the diapers every time.
 
 A week of 400 pantries and 200 items takes about a second or less. Far larger ones are slower,
 especially if many pantries tie: 50,000 with equal needs took about half a minute.
@@ -120,9 +127,14 @@ especially if many pantries tie: 50,000 with equal needs took about half a minut
   pantry has a need. Reserved cases count toward being full.
 - Shares are in proportion to need, to a millionth of a case, except that a chilled share stops at
   the pantry's space. A pantry is sent its chilled share and its dry share, each rounded up or down.
-- Of the pantries whose share has a fraction, the leftover cases go to those that would otherwise be
-  owed most, and in a tie to the first listed. That counts the ledger, and for a dry case, this
+- Of the pantries whose share has a fraction, the leftover cases first go to those that would otherwise
+  be owed most, and in a tie to the first listed. That counts the ledger, and for a dry case, this
   week's chilled rounding too.
+- Only those with one share rounded up and the other down then trade. Their chilled leftovers end up
+  with those of them that would otherwise be owed most chilled, and in a tie the first listed. Trading
+  never changes a pantry's total cases or its overall balance.
+- Each chilled balance changes by exactly the pantry's chilled share less the chilled cases that it's
+  sent, so it stays as it is while the pantry is away.
 - Each pantry is sent its part of each item, rounded up or down, and a whole part exactly. The same
   goes for the unplaced cases. No other such plan puts the leftovers where they're more owed.
 - Item balances never change how many chilled or dry cases a pantry gets, or its overall balance.
@@ -145,9 +157,9 @@ change their needs:
 That's the worst case. It starts from `--first-week`, and supposes that each week gets the last
 one's ledger unchanged. It doesn't cover a ledger whose balances were edited, or that lost a row.
 
-The limit is on a pantry's chilled and dry cases added together. There's none for either kind alone,
-or for a single item. So a small pantry can get all of its turns as dry food, and never any milk,
-even though it has refrigerator space.
+The limit is on a pantry's chilled and dry cases added together. None is proved for either kind
+alone, or for a single item. A pantry can only trade in a week when it has just one leftover, and
+another pantry has just the other kind.
 
 **Of the command** (src/main.stet):
 
@@ -174,6 +186,8 @@ even though it has refrigerator space.
   `--out`, and print the plan.
 - That in some ordinary runs of weeks, with pantries coming and going, a tiny pantry does better
   than the proved limit, and is never a whole case behind.
+- That two pantries with the same needs and cases every week, and room to spare, stay within two cases
+  of their shares of each kind over a year.
 - That an input is recognized under another name, such as a link, that any other file is only
   overwritten with `--replace`, and that running a week again changes nothing.
 - That a crash leaves a whole ledger or none, and that two runs at once don't interfere.
