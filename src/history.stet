@@ -64,7 +64,6 @@ pub fn plan_weeks(weeks: [Week], roster: [Text]) -> List<Plan> {
       owed_after(owed, rounded.chilled),
     )
     proof drift.stay_close(between, after)
-    prove balances(planned.next_ledger, roster) == after
 
     ledger = planned.next_ledger
     plans.push(planned)

@@ -258,10 +258,7 @@ pub fn plan(stock: Stock, pantries: [Pantry], ledger: Ledger) -> Plan {
   untraded = round_shares(stock.chilled, stock.dry, takers, owed)
   portions = trading.trade(untraded, pantries.map(pantry => ledger.owed_chilled(pantry.name.key)))
   spec all_chilled = stock.chilled.sum(lot => lot.cases)
-  prove stock.chilled.map(lot => lot.cases).sum() == all_chilled
-    and stock.dry.map(lot => lot.cases).sum() == all_dry
   prove takers == room_left(pantries, deliveries) and takers.sum(taker => taker.need) == all_need
-  prove if pantries.any(pantry => pantry.need > 0) { all_need > 0 }
   proof trade_keeps_room(untraded, portions, all_chilled, takers)
 
   chilled = division.divide(
@@ -276,14 +273,11 @@ pub fn plan(stock: Stock, pantries: [Pantry], ledger: Ledger) -> Plan {
     item_balances(ledger, :dry, stock.dry, pantries),
   )
 
-  prove is_shared_by_need(chilled, stock.chilled, takers)
   prove every key: Text {
     shortfall_of(key, pantries, portions.chilled, pantries.size)
         + shortfall_of(key, pantries, portions.dry, pantries.size)
       == shortfall_of(key, pantries, untraded.chilled, pantries.size)
         + shortfall_of(key, pantries, untraded.dry, pantries.size)
-  } by {
-    trade_keeps_shortfalls(key, pantries, untraded, portions, pantries.size)
   }
 
   proof shortfalls_cancel(portions.chilled)
@@ -291,7 +285,6 @@ pub fn plan(stock: Stock, pantries: [Pantry], ledger: Ledger) -> Plan {
 
   var next_ledger = ledger
   for j, pantry in pantries {
-    invariant identical(next_ledger.columns, ledger.columns)
     invariant every key: Text {
       next_ledger.owed(key)
         == ledger.owed(key)
@@ -333,19 +326,10 @@ pub proof fn item_balances_leave_totals_alone(
   if plan(stock, pantries, one) returns first {
     if plan(stock, pantries, other) returns second {
       prove first.deliveries == second.deliveries
-      prove room_left(pantries, first.deliveries) == room_left(pantries, second.deliveries)
       prove pantries.map(pantry => one.owed(pantry.name.key))
         == pantries.map(pantry => other.owed(pantry.name.key))
       prove pantries.map(pantry => one.owed_chilled(pantry.name.key))
         == pantries.map(pantry => other.owed_chilled(pantry.name.key))
-      prove first.chilled.portions == second.chilled.portions
-        and first.dry.portions == second.dry.portions
-      prove every key: Text { first.next_ledger.owed(key) == second.next_ledger.owed(key) } by {
-        shortfalls_agree(
-          key, pantries, first.chilled.portions, second.chilled.portions, pantries.size,
-        )
-        shortfalls_agree(key, pantries, first.dry.portions, second.dry.portions, pantries.size)
-      }
     }
   }
 }

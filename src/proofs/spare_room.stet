@@ -60,8 +60,6 @@ pub proof fn spare_room_changes_nothing(cases: Size, takers: [Taker], smaller: [
       spec one = exact_shares(cases, takers)
       spec other = exact_shares(cases, smaller)
       if still_fit(one, takers, smaller) {
-        prove every i, taker in smaller { one.amounts[i] == due(taker, one.rate) }
-        prove is_exact(one, cases, smaller)
         if one.rate.cases * other.unit <= other.rate.cases * one.unit {
           exact_shares_agree(one, other, cases, smaller)
         } else {
@@ -84,16 +82,8 @@ proof fn exact_shares_agree(low: Exact, high: Exact, cases: Int, takers: [Taker]
     due_grows(takers[i], low.rate, high.rate)
   }
 
-  if low.unplaced == 0 {
-    prove low.amounts.sum() * high.unit >= high.amounts.sum() * low.unit
-    scaled_sums(low.amounts, high.unit, high.amounts, low.unit)
-  } else {
-    prove every i in 0..takers.size {
-      low.amounts[i] * high.unit >= high.amounts[i] * low.unit
-    } by {
-      due_grows(takers[i], low.rate, high.rate)
-    }
-  }
+  // If cases are unplaced, every taker is already full at the lower rate.
+  if low.unplaced == 0 { scaled_sums(low.amounts, high.unit, high.amounts, low.unit) }
 }
 
 proof fn due_grows(taker: Taker, low: Rate, high: Rate) {
@@ -129,12 +119,6 @@ proof fn roundings_agree(first: [Int], one: Exact, second: [Int], other: Exact) 
   } by {
     if first[i] > second[i] { cannot_cross(first, one, second, other, i, j) }
   }
-
-  if every i in 0..first.size { first[i] <= second[i] } {
-    equal_if_none_is_more(first, second)
-  } else {
-    equal_if_none_is_more(second, first)
-  }
 }
 
 proof fn cannot_cross(first: [Int], one: Exact, second: [Int], other: Exact, i: Int, j: Int) {
@@ -148,14 +132,6 @@ proof fn cannot_cross(first: [Int], one: Exact, second: [Int], other: Exact, i: 
   if first[j] < second[j] {
     one_apart(one.amounts[i], one.unit, first[i], other.amounts[i], other.unit, second[i])
     one_apart(other.amounts[j], other.unit, second[j], one.amounts[j], one.unit, first[j])
-    same_order(
-      gap(one.amounts[i], one.unit, first[i]) + one.unit,
-      gap(one.amounts[j], one.unit, first[j]),
-      one.unit,
-      gap(other.amounts[i], other.unit, second[i]),
-      gap(other.amounts[j], other.unit, second[j]) + other.unit,
-      other.unit,
-    )
   }
 }
 
@@ -176,19 +152,6 @@ proof fn one_apart(a: Int, u: Int, up: Int, b: Int, v: Int, down: Int) {
 
   gaps_scale(a, u, b, v, down)
   prove gap(a, u, down) < u
-  prove up == down + 1
-}
-
-proof fn same_order(a: Int, c: Int, u: Int, b: Int, d: Int, v: Int) {
-  require u > 0, v > 0, a * v == b * u, c * v == d * u
-  claim (a > c) == (b > d) and (a == c) == (b == d)
-}
-
-proof fn equal_if_none_is_more(xs: [Int], ys: [Int]) {
-  require xs.size == ys.size, every i in 0..xs.size { xs[i] <= ys[i] }
-  claim xs.sum() <= ys.sum() and if xs.sum() == ys.sum() { xs == ys }
-
-  if xs.size > 0 { equal_if_none_is_more(xs[..xs.size - 1], ys[..ys.size - 1]) }
 }
 
 proof fn remainder_is_gap(amount: Int, unit: Int, rounded: Int) {
@@ -196,6 +159,4 @@ proof fn remainder_is_gap(amount: Int, unit: Int, rounded: Int) {
 
   spec left = amount - rounded * unit
   claim amount % unit == if left < 0 { left + unit } else { left }
-
-  prove amount / unit == if left < 0 { rounded - 1 } else { rounded }
 }

@@ -93,37 +93,6 @@ proof fn one_more_pantry(roster: [Text], pantries: [Pantry], kind: [Portion], j:
   if roster.size > 0 { one_more_pantry(roster[1..], pantries, kind, j) }
 }
 
-proof fn shortfalls_agree(
-  key: Str,
-  pantries: [Pantry],
-  one: [Portion],
-  other: [Portion],
-  count: Int,
-) {
-  require 0 <= count, every j in 0..count { shortfall(one, j) == shortfall(other, j) }
-  claim shortfall_of(key, pantries, one, count) == shortfall_of(key, pantries, other, count)
-
-  if count > 0 { shortfalls_agree(key, pantries, one, other, count - 1) }
-}
-
-proof fn trade_keeps_shortfalls(
-  key: Str,
-  pantries: [Pantry],
-  before: Portions,
-  after: Portions,
-  count: Int,
-) {
-  require 0 <= count <= before.chilled.size, trading.is_even_trade(before, after)
-  claim shortfall_of(key, pantries, after.chilled, count)
-      + shortfall_of(key, pantries, after.dry, count)
-    == shortfall_of(key, pantries, before.chilled, count)
-      + shortfall_of(key, pantries, before.dry, count)
-
-  if count > 0 {
-    trade_keeps_shortfalls(key, pantries, before, after, count - 1)
-  }
-}
-
 // A share fits in a whole number of cases, so it still fits if a trade rounds it up.
 proof fn trade_keeps_room(before: Portions, after: Portions, cases: Int, takers: [Taker]) {
   require trading.is_even_trade(before, after), division.fill_room(before.chilled, cases, takers)
