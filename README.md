@@ -57,8 +57,8 @@ or `reserved-for`, is refused as a likely slip. The limit is that a heading such
 still ignored, so its rows are shared with no warning.
 
 **Chilled balances.** If anyone's chilled balance isn't 0, the ledger has a column `owed_chilled`,
-straight after `owed`. It's the part of `owed` that's for chilled cases. A blank cell or a missing
-column means 0, and a bad number or a repeated column is refused.
+straight after `owed`. It's like `owed`, but for chilled cases alone. A blank cell or a missing column
+means 0, so an older ledger starts there. A bad number or a repeated column is refused.
 
 **Item balances.** After those, the ledger has a column for each item in which anyone's balance isn't
 0, headed like `dry: Rice` or `chilled: Milk`. A blank cell or a missing column means 0, so deleting a
