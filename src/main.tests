@@ -8,17 +8,32 @@ const cases_csv = "item,cases,chilled\nRice,1,no\n"
 const pantries_csv = "pantry,need,fridge_space\nOak,3,0\nElm,1,0\n"
 const last_csv = "pantry,owed\nOak,-0.5\nElm,0.5\n"
 
-fn with_tool(scene: fn()) {
-  scenarios.run(
-    main,
-    autostart: false,
-    files: [("cases", cases_csv), ("pantries", pantries_csv), ("last", last_csv)],
-    scene,
-  )
+// Runs `scene` on a machine that has three files, called cases, pantries and last.
+fn with_tool(
+  cases: Str = cases_csv,
+  pantries: Str = pantries_csv,
+  last: Str = last_csv,
+  scene: fn(),
+) {
+  files: [(Str, [u8])] = [("cases", cases), ("pantries", pantries), ("last", last)]
+  scenarios.run(main, autostart: false, files: files, scene)
 }
 
 fn failure(exit_code: u8, message: Str) -> CommandResult {
   CommandResult { exit_code, stderr: "fair-share: {message}\n" }
+}
+
+// Runs a week on the cases and the pantries, and expects it to print just this plan.
+fn expect_report(options: Str, stdout: Str) {
+  expect run_command("cases pantries {options}") == CommandResult { exit_code: 0, stdout }
+}
+
+// Runs a first week, and expects it to stop at a mistake in a file, with nothing printed or saved.
+fn expect_mistake(cases: Str, pantries: Str, message: Str) {
+  with_tool(cases, pantries, () => {
+    expect run_command("cases pantries --first-week --out next") == failure(1, message)
+    expect read_file("next") is none
+  })
 }
 
 test "each week's ledger goes into the next" with scenarios {
@@ -33,8 +48,8 @@ test "each week's ledger goes into the next" with scenarios {
 }
 
 test "a pantry that comes back, typed another way, is still owed" with scenarios {
-  with_tool(() => {
-    write_file("pantries", "pantry,need,fridge_space\nOak,1,0\n")
+  pantries = "pantry,need,fridge_space\nOak,1,0\n"
+  with_tool(pantries: pantries, () => {
     expect run_command("cases pantries --ledger last --out 1").exit_code == 0
     write_file("pantries", "pantry,need,fridge_space\nAsh,1,0\n ELM ,1,0\n")
     expect run_command("cases pantries --ledger 1 --out 2").stdout.contains("ELM: 1 case\n")
@@ -85,8 +100,8 @@ test "a forgotten or missing ledger isn't taken for a first week" with scenarios
 }
 
 test "a mistake is reported with its file and line, and nothing is saved" with scenarios {
-  with_tool(() => {
-    write_file("cases", "item,cases,chilled\nRice,1,no\nMilk,2,maybe\n")
+  cases = "item,cases,chilled\nRice,1,no\nMilk,2,maybe\n"
+  with_tool(cases, () => {
     expect run_command("cases pantries --first-week --out next")
       == failure(1, "cases, line 3: chilled must be yes or no, not \"maybe\"")
     write_file("cases", [0xff])
@@ -131,22 +146,12 @@ test "two commands at once act as if one ran after the other" (
 // A name that's pasted from an e-mail or a web page often has such a character in it.
 test "a pantry that's listed twice isn't sent two refrigerators' worth" with scenarios {
   again = each("Oak\u{a0}St", "Oak  St", "Oak St\u{200b}")
-  with_tool(() => {
-    write_file("cases", "item,cases,chilled\nMilk,4,yes\n")
-    write_file("pantries", "pantry,need,fridge_space\nOak St,1,2\n{again},1,2\n")
+  cases = "item,cases,chilled\nMilk,4,yes\n"
+  pantries = "pantry,need,fridge_space\nOak St,1,2\n{again},1,2\n"
+  with_tool(cases, pantries, () => {
     result = run_command("cases pantries --first-week --out next")
     expect result.stdout == "" and result.exit_code == 1
     expect result.stderr.contains("pantries, line 3: ") and result.stderr.contains("listed twice")
-  })
-}
-
-// Runs a first week, and expects it to stop at a mistake in a file, with nothing printed or saved.
-fn expect_mistake(cases: Str, pantries: Str, message: Str) {
-  with_tool(() => {
-    write_file("cases", cases)
-    write_file("pantries", pantries)
-    expect run_command("cases pantries --first-week --out next") == failure(1, message)
-    expect read_file("next") is none
   })
 }
 
@@ -177,35 +182,33 @@ test "a totals row among the cases isn't handed out" with scenarios {
 }
 
 test "longer names, addresses and notes are planned as usual" with scenarios {
-  with_tool(() => {
-    write_file("cases", "item,cases,chilled,note\nTotal cereal,8,no,\"Dock 2,\nafter ten\n\"\n")
-    write_file(
-      "pantries",
-      "pantry,address,need,fridge_space\nTotal Care,\"12 Oak St\nRear door\",30,2\nElm,\"\"\"\",10,2\n",
-    )
-    stdout = """
-      Total Care: 6 cases
-           6  Total cereal
-
-      Elm: 2 cases
-           2  Total cereal
-
-                        Fridge  Chilled  Chilled    Dry   Dry    Owed  Owed
-      Pantry      Need   space    share     sent  share  sent  before   now
-      Total Care    30       2     0.00        0   6.00     6    0.00  0.00
-      Elm           10       2     0.00        0   2.00     2    0.00  0.00
-
-      8 cases donated: 8 sent, 0 unplaced.
-
+  cases = "item,cases,chilled,note\nTotal cereal,8,no,\"Dock 2,\nafter ten\n\"\n"
+  pantries = "pantry,address,need,fridge_space\nTotal Care,\"12 Oak St\nRear door\",30,2\nElm,\"\"\"\",10,2\n"
+  with_tool(cases, pantries, () => {
+    expect_report(
+      "--first-week --out next",
       """
-    expect run_command("cases pantries --first-week --out next")
-      == CommandResult { exit_code: 0, stdout }
+        Total Care: 6 cases
+             6  Total cereal
+
+        Elm: 2 cases
+             2  Total cereal
+
+                          Fridge  Chilled  Chilled    Dry   Dry    Owed  Owed
+        Pantry      Need   space    share     sent  share  sent  before   now
+        Total Care    30       2     0.00        0   6.00     6    0.00  0.00
+        Elm           10       2     0.00        0   2.00     2    0.00  0.00
+
+        8 cases donated: 8 sent, 0 unplaced.
+
+        """,
+    )
   })
 }
 
 test "a ledger keeps the balance of a row called Total" with scenarios {
-  with_tool(() => {
-    write_file("last", "pantry,owed\nOak,-0.5\nTotal,0.5\nElm,0\n")
+  last = "pantry,owed\nOak,-0.5\nTotal,0.5\nElm,0\n"
+  with_tool(last: last, () => {
     expect run_command("cases pantries --ledger last --out next").exit_code == 0
     expect read_file("next") is some(saved) and saved.contains("\nTotal,0.500000\n")
   })
@@ -218,64 +221,66 @@ test "a pantry isn't sent two shares for two styles of apostrophe" with scenario
 }
 
 test "a pantry gets all of its balance, whatever the style of its apostrophe" with scenarios {
-  with_tool(() => {
-    write_file("cases", "item,cases,chilled\nRice,5,no\n")
-    write_file("pantries", "pantry,need,fridge_space\nElm,30,2\nSt. Anne’s,10,2\n")
-    write_file("last", "pantry,owed\nSt. Anne's,0.15\nElm,-0.3\nSt. Anne’s,0.15\n")
-    stdout = """
-      Elm: 3 cases
-           3  Rice
-
-      St. Anne’s: 2 cases
-           2  Rice
-
-                        Fridge  Chilled  Chilled    Dry   Dry    Owed   Owed
-      Pantry      Need   space    share     sent  share  sent  before    now
-      Elm           30       2     0.00        0   3.75     3   -0.30   0.45
-      St. Anne’s    10       2     0.00        0   1.25     2    0.30  -0.45
-
-      5 cases donated: 5 sent, 0 unplaced.
-
+  cases = "item,cases,chilled\nRice,5,no\n"
+  pantries = "pantry,need,fridge_space\nElm,30,2\nSt. Anne’s,10,2\n"
+  last = "pantry,owed\nSt. Anne's,0.15\nElm,-0.3\nSt. Anne’s,0.15\n"
+  with_tool(cases, pantries, last, () => {
+    expect_report(
+      "--ledger last --out next",
       """
-    expect run_command("cases pantries --ledger last --out next")
-      == CommandResult { exit_code: 0, stdout }
+        Elm: 3 cases
+             3  Rice
+
+        St. Anne’s: 2 cases
+             2  Rice
+
+                          Fridge  Chilled  Chilled    Dry   Dry    Owed   Owed
+        Pantry      Need   space    share     sent  share  sent  before    now
+        Elm           30       2     0.00        0   3.75     3   -0.30   0.45
+        St. Anne’s    10       2     0.00        0   1.25     2    0.30  -0.45
+
+        5 cases donated: 5 sent, 0 unplaced.
+
+        """,
+    )
     expect read_file("next") == "\u{feff}pantry,owed\n\"St. Anne’s\",\"-0.450000\"\nElm,0.450000\n"
   })
 }
 
 test "a ledger that has lost all of its rows is noticed" with scenarios {
-  with_tool(() => {
-    write_file("cases", "item,cases,chilled\nRice,8,no\n")
-    write_file("pantries", "pantry,need,fridge_space\nOak,30,2\nElm,10,2\n")
-    write_file("last", "pantry,owed\n")
-    stdout = """
-      Oak: 6 cases
-           6  Rice
-
-      Elm: 2 cases
-           2  Rice
-
-                    Fridge  Chilled  Chilled    Dry   Dry    Owed  Owed
-      Pantry  Need   space    share     sent  share  sent  before   now
-      Oak       30       2     0.00        0   6.00     6    0.00  0.00
-      Elm       10       2     0.00        0   2.00     2    0.00  0.00
-
-      8 cases donated: 8 sent, 0 unplaced.
-
-      Note: Oak is new to the ledger, and starts at 0.
-      Note: Elm is new to the ledger, and starts at 0.
-
+  cases = "item,cases,chilled\nRice,8,no\n"
+  pantries = "pantry,need,fridge_space\nOak,30,2\nElm,10,2\n"
+  last = "pantry,owed\n"
+  with_tool(cases, pantries, last, () => {
+    expect_report(
+      "--ledger last --out next",
       """
-    expect run_command("cases pantries --ledger last --out next")
-      == CommandResult { exit_code: 0, stdout }
+        Oak: 6 cases
+             6  Rice
+
+        Elm: 2 cases
+             2  Rice
+
+                      Fridge  Chilled  Chilled    Dry   Dry    Owed  Owed
+        Pantry  Need   space    share     sent  share  sent  before   now
+        Oak       30       2     0.00        0   6.00     6    0.00  0.00
+        Elm       10       2     0.00        0   2.00     2    0.00  0.00
+
+        8 cases donated: 8 sent, 0 unplaced.
+
+        Note: Oak is new to the ledger, and starts at 0.
+        Note: Elm is new to the ledger, and starts at 0.
+
+        """,
+    )
   })
 }
 
 test "a pantry is noted as new just when a ledger is given that lacks it" with scenarios {
   has_ledger = each(true, false)
   known = ["Oak", "Elm", "Ash"].filter(_ => each(true, false))
-  with_tool(() => {
-    write_file("last", "pantry,owed\n{known.map(name => "{name},0\n").join("")}")
+  last = "pantry,owed\n{known.map(name => "{name},0\n").join("")}"
+  with_tool(last: last, () => {
     start = if has_ledger { "--ledger last" } else { "--first-week" }
     result = run_command("cases pantries {start} --out next")
     new = ["Oak", "Elm"].filter(name => has_ledger and not known.has(name))
@@ -285,16 +290,12 @@ test "a pantry is noted as new just when a ledger is given that lacks it" with s
   })
 }
 
-fn expect_report(arguments: Str, stdout: Str) {
-  expect run_command(arguments) == CommandResult { exit_code: 0, stdout }
-}
-
 test "the rounding of each item is saved, and made up for the next week" with scenarios {
-  with_tool(() => {
-    write_file("cases.csv", "item,cases,chilled\nFormula,1,no\nRice,9,no\n")
-    write_file("pantries.csv", "pantry,need,fridge_space\nOak,20,0\nElm,20,0\n")
+  cases = "item,cases,chilled\nFormula,1,no\nRice,9,no\n"
+  pantries = "pantry,need,fridge_space\nOak,20,0\nElm,20,0\n"
+  with_tool(cases, pantries, () => {
     expect_report(
-      "cases.csv pantries.csv --first-week --out week1.csv",
+      "--first-week --out week1",
       """
         Oak: 5 cases
              1  Formula
@@ -312,14 +313,14 @@ test "the rounding of each item is saved, and made up for the next week" with sc
 
         """,
     )
-    expect read_file("week1.csv") == """
+    expect read_file("week1") == """
       pantry,owed,dry: Formula,dry: Rice
       "Oak","0.000000","-0.500000","0.500000"
       "Elm","0.000000","0.500000","-0.500000"
 
       """
     expect_report(
-      "cases.csv pantries.csv --ledger week1.csv --out week2.csv --by-item",
+      "--ledger week1 --out week2 --by-item",
       """
         Oak: 5 cases
              5  Rice
@@ -347,15 +348,15 @@ test "the rounding of each item is saved, and made up for the next week" with sc
 
         """,
     )
-    expect read_file("week2.csv") == "pantry,owed\nOak,0.000000\nElm,0.000000\n"
+    expect read_file("week2") == "pantry,owed\nOak,0.000000\nElm,0.000000\n"
   })
 }
 
 test "columns keep their order, and new ones follow in packing-list order" with scenarios {
-  with_tool(() => {
-    write_file("cases", "item,cases,chilled\nTea,1,no\nRice,1,no\nMilk,1,yes\nEggs,1,yes\n")
-    write_file("pantries", "pantry,need,fridge_space\nOak,1,9\nElm,1,9\n")
-    write_file("last", "pantry,owed,DRY: rice,dry: Oats,dry: Jam\nAsh,0,,,1\n")
+  cases = "item,cases,chilled\nTea,1,no\nRice,1,no\nMilk,1,yes\nEggs,1,yes\n"
+  pantries = "pantry,need,fridge_space\nOak,1,9\nElm,1,9\n"
+  last = "pantry,owed,DRY: rice,dry: Oats,dry: Jam\nAsh,0,,,1\n"
+  with_tool(cases, pantries, last, () => {
     expect run_command("cases pantries --ledger last --out next").exit_code == 0
     expect read_file("next") is some(saved)
       and saved.starts_with("pantry,owed,dry: Rice,dry: Jam,chilled: Milk,chilled: Eggs,dry: Tea\n")
@@ -363,10 +364,10 @@ test "columns keep their order, and new ones follow in packing-list order" with 
 }
 
 test "a bad number or a repeated column for an item is refused" with scenarios {
-  with_tool(() => {
-    write_file("cases", "item,cases,chilled\nFormula,1,no\nRice,9,no\n")
-    write_file("pantries", "pantry,need,fridge_space\nOak,20,0\nElm,20,0\n")
-    write_file("last", "pantry,owed,dry: Rice\nOak,0,lots\nElm,0,\n")
+  cases = "item,cases,chilled\nFormula,1,no\nRice,9,no\n"
+  pantries = "pantry,need,fridge_space\nOak,20,0\nElm,20,0\n"
+  last = "pantry,owed,dry: Rice\nOak,0,lots\nElm,0,\n"
+  with_tool(cases, pantries, last, () => {
     expected = "a number of cases within a trillion of 0, with at most 6 decimal places"
     expect run_command("cases pantries --ledger last --out next")
       == failure(1, "last, line 2: dry: Rice must be {expected}, not \"lots\"")
@@ -381,12 +382,12 @@ test "a bad number or a repeated column for an item is refused" with scenarios {
 }
 
 test "a whole part is sent exactly, and a tie goes to the first pantry and item" with scenarios {
-  with_tool(() => {
-    write_file("cases.csv", "item,cases,chilled\nRice,2,no\nBeans,2,no\nFormula,4,no\n")
-    write_file("pantries.csv", "pantry,need,fridge_space\nOak,60,0\nElm,40,0\nAsh,50,0\n")
-    write_file("last.csv", "pantry,owed,phone\nOak,0,555-0100\nElm,0,\nAsh,0,ask Oak\n")
+  cases = "item,cases,chilled\nRice,2,no\nBeans,2,no\nFormula,4,no\n"
+  pantries = "pantry,need,fridge_space\nOak,60,0\nElm,40,0\nAsh,50,0\n"
+  last = "pantry,owed,phone\nOak,0,555-0100\nElm,0,\nAsh,0,ask Oak\n"
+  with_tool(cases, pantries, last, () => {
     expect_report(
-      "cases.csv pantries.csv --ledger last.csv --out next.csv --by-item",
+      "--ledger last --out next --by-item",
       """
         Oak: 3 cases
              1  Rice
@@ -433,15 +434,12 @@ test "a whole part is sent exactly, and a tie goes to the first pantry and item"
 }
 
 test "the leftovers go where they're most owed in all, not one at a time" with scenarios {
-  with_tool(() => {
-    write_file("cases.csv", "item,cases,chilled\nFormula,1,no\nDiapers,1,no\nRice,1,no\n")
-    write_file("pantries.csv", "pantry,need,fridge_space\nOak,10,0\nElm,10,0\nAsh,10,0\n")
-    write_file(
-      "last.csv",
-      "pantry,owed,dry: Rice,DRY: formula,dry: Diapers\nOak,0,-1.1,0.6,0.5\nElm,0,0.1,0.5,-0.6\nAsh,0,1,-1.1,0.1\n",
-    )
+  cases = "item,cases,chilled\nFormula,1,no\nDiapers,1,no\nRice,1,no\n"
+  pantries = "pantry,need,fridge_space\nOak,10,0\nElm,10,0\nAsh,10,0\n"
+  last = "pantry,owed,dry: Rice,DRY: formula,dry: Diapers\nOak,0,-1.1,0.6,0.5\nElm,0,0.1,0.5,-0.6\nAsh,0,1,-1.1,0.1\n"
+  with_tool(cases, pantries, last, () => {
     expect_report(
-      "cases.csv pantries.csv --ledger last.csv --out next.csv --by-item",
+      "--ledger last --out next --by-item",
       """
         Oak: 1 case
              1  Diapers
@@ -484,15 +482,12 @@ test "the leftovers go where they're most owed in all, not one at a time" with s
 }
 
 test "unplaced cases have parts, and balances wait for pantries and items" with scenarios {
-  with_tool(() => {
-    write_file("cases.csv", "item,cases,chilled\nMilk,2,no\nEggs,1,yes\nMilk,4,yes\nYogurt,0,yes\n")
-    write_file("pantries.csv", "pantry,need,fridge_space\nOak,10,2\nElm,10,1\n")
-    write_file(
-      "last.csv",
-      "pantry,owed,chilled: Milk,chilled: Eggs,dry: Formula,dry: Milk\nOak,0,0.4,-0.4,-0.75,0.75\nElm,0,-0.4,0.4,,\nAsh,0,,,0.75,-0.75\n",
-    )
+  cases = "item,cases,chilled\nMilk,2,no\nEggs,1,yes\nMilk,4,yes\nYogurt,0,yes\n"
+  pantries = "pantry,need,fridge_space\nOak,10,2\nElm,10,1\n"
+  last = "pantry,owed,chilled: Milk,chilled: Eggs,dry: Formula,dry: Milk\nOak,0,0.4,-0.4,-0.75,0.75\nElm,0,-0.4,0.4,,\nAsh,0,,,0.75,-0.75\n"
+  with_tool(cases, pantries, last, () => {
     expect_report(
-      "cases.csv pantries.csv --ledger last.csv --out week1.csv --by-item",
+      "--ledger last --out week1 --by-item",
       """
         Oak: 3 cases
              2  Milk (chilled)
@@ -530,10 +525,10 @@ test "unplaced cases have parts, and balances wait for pantries and items" with 
         """,
     )
 
-    write_file("cases.csv", "item,cases,chilled\nFormula,1,no\nMilk,1,no\n")
-    write_file("pantries.csv", "pantry,need,fridge_space\nOak,10,2\nAsh,10,0\n")
+    write_file("cases", "item,cases,chilled\nFormula,1,no\nMilk,1,no\n")
+    write_file("pantries", "pantry,need,fridge_space\nOak,10,2\nAsh,10,0\n")
     expect_report(
-      "cases.csv pantries.csv --ledger week1.csv --out week2.csv --by-item",
+      "--ledger week1 --out week2 --by-item",
       """
         Oak: 1 case
              1  Milk
@@ -564,14 +559,11 @@ test "unplaced cases have parts, and balances wait for pantries and items" with 
 }
 
 test "reserved cases go to their pantry on top of its share" with scenarios {
-  with_tool(() => {
-    write_file(
-      "cases.csv",
-      "item,cases,chilled,reserved_for\nRice,6,no,\nRice,4,no,Elm\nMilk,1,yes,Elm\n",
-    )
-    write_file("pantries.csv", "pantry,need,fridge_space\nOak,2,20\nElm,1,20\n")
+  cases = "item,cases,chilled,reserved_for\nRice,6,no,\nRice,4,no,Elm\nMilk,1,yes,Elm\n"
+  pantries = "pantry,need,fridge_space\nOak,2,20\nElm,1,20\n"
+  with_tool(cases, pantries, () => {
     expect_report(
-      "cases.csv pantries.csv --first-week --out week1.csv",
+      "--first-week --out week1",
       """
         Oak: 4 cases
              4  Rice
@@ -594,14 +586,11 @@ test "reserved cases go to their pantry on top of its share" with scenarios {
 }
 
 test "the ledger doesn't record reserved cases, nor does --by-item" with scenarios {
-  with_tool(() => {
-    write_file(
-      "cases.csv",
-      "item,cases,chilled,reserved_for\nRice,10,no,Elm\nRice,4,no,\nDiapers,1,no,Oak\n",
-    )
-    write_file("pantries.csv", "pantry,need,fridge_space\nOak,2,20\nElm,1,20\n")
+  cases = "item,cases,chilled,reserved_for\nRice,10,no,Elm\nRice,4,no,\nDiapers,1,no,Oak\n"
+  pantries = "pantry,need,fridge_space\nOak,2,20\nElm,1,20\n"
+  with_tool(cases, pantries, () => {
     expect_report(
-      "cases.csv pantries.csv --first-week --out week1.csv",
+      "--first-week --out week1",
       """
         Oak: 4 cases
              3  Rice
@@ -620,13 +609,13 @@ test "the ledger doesn't record reserved cases, nor does --by-item" with scenari
 
         """,
     )
-    expect read_file("week1.csv") == "pantry,owed\n\"Oak\",\"-0.333333\"\nElm,0.333333\n"
+    expect read_file("week1") == "pantry,owed\n\"Oak\",\"-0.333333\"\nElm,0.333333\n"
     write_file(
-      "cases.csv",
+      "cases",
       "item,cases,chilled,reserved_for\nRice,4,no,\nDiapers,1,no,\nRice,3,no,Oak\nSoup,2,no,Oak\n",
     )
     expect_report(
-      "cases.csv pantries.csv --ledger week1.csv --out week2.csv --by-item",
+      "--ledger week1 --out week2 --by-item",
       """
         Oak: 8 cases
              2  Rice
@@ -660,14 +649,11 @@ test "the ledger doesn't record reserved cases, nor does --by-item" with scenari
 }
 
 test "reserved rows are added together, and have no say in the shared items" with scenarios {
-  with_tool(() => {
-    write_file(
-      "cases.csv",
-      "Reserved for,item,cases,chilled\n st mary’s ,RICE,1,no\n,Beans,2,no\n ,Rice,4,no\nElm,Tea,0,no\nSt Mary's,Milk,1,no\nST  MARY'S,Rice,2,no\nSt Mary's,Milk,2,yes\n,Milk,2,yes\nelm,rice,1,no\n",
-    )
-    write_file("pantries.csv", "pantry,need,fridge_space\nSt Mary's,1,30\nElm,1,30\n")
+  cases = "Reserved for,item,cases,chilled\n st mary’s ,RICE,1,no\n,Beans,2,no\n ,Rice,4,no\nElm,Tea,0,no\nSt Mary's,Milk,1,no\nST  MARY'S,Rice,2,no\nSt Mary's,Milk,2,yes\n,Milk,2,yes\nelm,rice,1,no\n"
+  pantries = "pantry,need,fridge_space\nSt Mary's,1,30\nElm,1,30\n"
+  with_tool(cases, pantries, () => {
     expect_report(
-      "cases.csv pantries.csv --first-week --out week1.csv",
+      "--first-week --out week1",
       """
         St Mary's: 10 cases
              1  Milk (chilled)
@@ -696,11 +682,11 @@ test "reserved rows are added together, and have no say in the shared items" wit
 }
 
 test "a week may have nothing but reserved cases" with scenarios {
-  with_tool(() => {
-    write_file("cases.csv", "item,cases,chilled,reserved_for\nSoup,1,no,Elm\n")
-    write_file("pantries.csv", "pantry,need,fridge_space\nOak,2,20\nElm,1,20\n")
+  cases = "item,cases,chilled,reserved_for\nSoup,1,no,Elm\n"
+  pantries = "pantry,need,fridge_space\nOak,2,20\nElm,1,20\n"
+  with_tool(cases, pantries, () => {
     expect_report(
-      "cases.csv pantries.csv --first-week --out week1.csv --by-item",
+      "--first-week --out week1 --by-item",
       """
         Oak: 0 cases
 
@@ -756,15 +742,12 @@ test "a ditto mark that a spreadsheet saved doesn't give a pantry a second share
 }
 
 test "inch marks, dittos in unused columns and a ledger's ditto are accepted" with scenarios {
-  with_tool(() => {
-    write_file(
-      "cases",
-      "item,cases,chilled,Preservatives,donor\n\"12\"\" pizza\",3,no,yes,Acme\nRice,6,no,no,\"\"\"\"\n",
-    )
-    write_file("pantries", "pantry,need,fridge_space\nOak,2,9\nElm,1,9\n")
-    write_file("last", "pantry,owed\nOak,-0.25\nElm,0\n”,0.25\n")
+  cases = "item,cases,chilled,Preservatives,donor\n\"12\"\" pizza\",3,no,yes,Acme\nRice,6,no,no,\"\"\"\"\n"
+  pantries = "pantry,need,fridge_space\nOak,2,9\nElm,1,9\n"
+  last = "pantry,owed\nOak,-0.25\nElm,0\n”,0.25\n"
+  with_tool(cases, pantries, last, () => {
     expect_report(
-      "cases pantries --ledger last --out next",
+      "--ledger last --out next",
       """
         Oak: 6 cases
              2  12" pizza
@@ -789,12 +772,12 @@ test "inch marks, dittos in unused columns and a ledger's ditto are accepted" wi
 }
 
 test "an early ledger with an invisible name opens, and so does the next one" with scenarios {
-  with_tool(() => {
-    write_file("pantries", "pantry,need,fridge_space\nOak,1,0\n")
-    write_file("last", "\u{feff}pantry,owed\n\"Oak\",\"-0.500000\"\n\"\u{200b}\",\"0.500000\"\n")
+  pantries = "pantry,need,fridge_space\nOak,1,0\n"
+  last = "\u{feff}pantry,owed\n\"Oak\",\"-0.500000\"\n\"\u{200b}\",\"0.500000\"\n"
+  with_tool(pantries: pantries, last: last, () => {
     for files in ["--ledger last --out next", "--ledger next --out after"] {
       expect_report(
-        "cases pantries {files}",
+        "{files}",
         """
           Oak: 1 case
                1  Rice
@@ -814,14 +797,11 @@ test "an early ledger with an invisible name opens, and so does the next one" wi
 }
 
 test "a pantry has no share of milk if a gift fills its refrigerator" with scenarios {
-  with_tool(() => {
-    write_file(
-      "cases",
-      "item,cases,chilled,reserved_for\nMilk,1,yes,\nRice,1,no,\nEggs,1,yes,Elm\n",
-    )
-    write_file("pantries", "pantry,need,fridge_space\nOak,70,9\nElm,30,1\n")
+  cases = "item,cases,chilled,reserved_for\nMilk,1,yes,\nRice,1,no,\nEggs,1,yes,Elm\n"
+  pantries = "pantry,need,fridge_space\nOak,70,9\nElm,30,1\n"
+  with_tool(cases, pantries, () => {
     expect_report(
-      "cases pantries --first-week --out next",
+      "--first-week --out next",
       """
         Oak: 2 cases
              1  Milk (chilled)
@@ -843,11 +823,11 @@ test "a pantry has no share of milk if a gift fills its refrigerator" with scena
 }
 
 test "a pantry that had the dry leftover one week has the chilled one the next" with scenarios {
-  with_tool(() => {
-    write_file("cases", "item,cases,chilled\nMilk,10,yes\nRice,10,no\n")
-    write_file("pantries", "pantry,need,fridge_space\nOak,95,30\nTiny,5,5\n")
+  cases = "item,cases,chilled\nMilk,10,yes\nRice,10,no\n"
+  pantries = "pantry,need,fridge_space\nOak,95,30\nTiny,5,5\n"
+  with_tool(cases, pantries, () => {
     expect_report(
-      "cases pantries --first-week --out 1",
+      "--first-week --out 1",
       """
         Oak: 19 cases
             10  Milk (chilled)
@@ -868,7 +848,7 @@ test "a pantry that had the dry leftover one week has the chilled one the next" 
     expect read_file("1")
       == "pantry,owed,owed_chilled\n\"Oak\",\"0.000000\",\"-0.500000\"\nTiny,0.000000,0.500000\n"
     expect_report(
-      "cases pantries --ledger 1 --out 2",
+      "--ledger 1 --out 2",
       """
         Oak: 19 cases
              9  Milk (chilled)
@@ -891,15 +871,13 @@ test "a pantry that had the dry leftover one week has the chilled one the next" 
 }
 
 test "only a pantry with a leftover can trade, and an absent one keeps its balance" with scenarios {
-  with_tool(() => {
-    write_file("cases", "item,cases,chilled\nMilk,1,yes\nRice,2,no\n")
-    write_file("pantries", "pantry,need,fridge_space\nOak,40,9\nElm,30,9\nAsh,10,9\nHope,20,0\n")
-    write_file(
-      "last",
-      "pantry,owed,owed_chilled\nOak,0.1,-1.5\nElm,0.1,0.25\nAsh,-0.4,2\nHope,0.2,\nPine,0,-0.75\n",
-    )
+  cases = "item,cases,chilled\nMilk,1,yes\nRice,2,no\n"
+  pantries = "pantry,need,fridge_space\nOak,40,9\nElm,30,9\nAsh,10,9\nHope,20,0\n"
+  last =
+    "pantry,owed,owed_chilled\nOak,0.1,-1.5\nElm,0.1,0.25\nAsh,-0.4,2\nHope,0.2,\nPine,0,-0.75\n"
+  with_tool(cases, pantries, last, () => {
     expect_report(
-      "cases pantries --ledger last --out next",
+      "--ledger last --out next",
       """
         Oak: 1 case
              1  Rice
