@@ -109,6 +109,16 @@ test "a slip for reserved_for is refused even with no rows, but after a missing 
   expect read_stock("item,cases,Reserved\n") fails Mistake { line: 1, message }
 }
 
+test "of several mistakes in the headings, it's always the same one that's reported" {
+  (headings, start) = each(
+    ("item,item,cases,Reserved", "there's more than one column called item"),
+    ("item,chilled,chilled,Reserved", "there's no column called cases"),
+    ("item,item,cases,chilled,Reserved", "the heading \"Reserved\" looks like reserved_for"),
+    ("{with_reserved},reserved_for,cases", "there's more than one column called cases"),
+  )
+  expect read_stock(headings) fails Mistake { message, .. } and message.starts_with(start)
+}
+
 test "other headings are still ignored, and so is any beside reserved_for or among the pantries" {
   plain = read_stock("item,cases,chilled\nRice,6,no\n")
   other = each("Earmarked", "Preservatives", "Reser", "Not reserved")

@@ -154,6 +154,14 @@ test "an item's balance, or a chilled one, is read or refused just as the overal
   }
 }
 
+test "only owed refuses an exponent that has no minus sign" {
+  (typed, millionths) = each(("1e3", 1_000_000_000), ("1.25E+01", 12_500_000), ("0.00E+00", 0))
+  expect read("pantry,owed\nOak,{typed}\n") fails Mistake { line: 2, .. }
+  ledger = read("pantry,owed,owed_chilled,dry: Rice\nOak,0,{typed},{typed}\n")
+  expect ledger.owed_chilled("oak") == millionths
+  expect ledger.owed_of(dry("Rice"), "oak") == millionths
+}
+
 fn expect_item_reads_back(typed: Str, owed: Int) {
   var ledger = ledger_of([("Oak", 1)])
   item = ledger.open_column(:chilled, Name(typed))

@@ -141,6 +141,18 @@ test "an early ledger with an invisible name opens, and so does the next one" wi
   })
 }
 
+test "owed can't be 1e3, though an item's balance can" with scenarios {
+  cases = "item,cases,chilled\nRice,6,no\n"
+  pantries = "pantry,need,fridge_space\nOak,2,9\nElm,1,9\n"
+  last = "pantry,owed,dry: Rice\nOak,0,1e3\nElm,1e3,0\n"
+  with_tool(cases, pantries, last, () => {
+    expected = "a number of cases within a trillion of 0, with at most 6 decimal places"
+    expect run_command("cases pantries --ledger last --out next")
+      == failure(1, "last, line 3: owed must be {expected}, not \"1e3\"")
+    expect read_file("next") is none
+  })
+}
+
 // Trading a dry leftover for a chilled one
 
 test "a pantry that had the dry leftover one week has the chilled one the next" with scenarios {
@@ -224,5 +236,89 @@ test "only a pantry with a leftover can trade, and an absent one keeps its balan
     )
     expect read_file("next") is some(saved)
       and saved.ends_with("\n\"Pine\",\"0.000000\",\"-0.750000\"\n")
+  })
+}
+
+test "edited chilled balances decide a trade, until the week is redone without them"
+    with scenarios {
+  cases = "item,cases,chilled\nMilk,3,yes\nRice,5,no\n"
+  pantries = "pantry,need,fridge_space\nOak,12.5,9\nElm,12.5,9\nAsh,12.5,9\nFir,12.5,9\nHope,50,1\n"
+  last = "Owed Chilled,pantry,owed\n-0.5,Oak,0\n-0.5,Elm,0\n0.5,Ash,0\n0.5,Fir,0\n1e3,Hope,0.1\n"
+  with_tool(cases, pantries, last, () => {
+    expect_report(
+      "--ledger last --out next",
+      """
+        Oak: 1 case
+             1  Rice
+
+        Elm: 1 case
+             1  Rice
+
+        Ash: 1 case
+             1  Milk (chilled)
+
+        Fir: 1 case
+             1  Milk (chilled)
+
+        Hope: 4 cases
+             1  Milk (chilled)
+             3  Rice
+
+                      Fridge  Chilled  Chilled    Dry   Dry    Owed   Owed
+        Pantry  Need   space    share     sent  share  sent  before    now
+        Oak     12.5       9     0.50        0   0.63     1    0.00   0.13
+        Elm     12.5       9     0.50        0   0.63     1    0.00   0.13
+        Ash     12.5       9     0.50        1   0.63     0    0.00   0.13
+        Fir     12.5       9     0.50        1   0.63     0    0.00   0.13
+        Hope      50       1     1.00        1   2.50     3    0.10  -0.40
+
+        8 cases donated: 8 sent, 0 unplaced.
+
+        Note: The ledger's balances don't add up to 0, so it has been edited.
+
+        """,
+    )
+
+    // Starting afresh takes --replace, and gives another plan.
+    saved = read_file("next")
+    expect run_command("cases pantries --first-week --out next")
+      == failure(2, "next already exists; give --out a new name, or add --replace")
+    expect read_file("next") == saved
+    expect_report(
+      "--first-week --out next --replace",
+      """
+        Oak: 1 case
+             1  Milk (chilled)
+
+        Elm: 1 case
+             1  Milk (chilled)
+
+        Ash: 1 case
+             1  Rice
+
+        Fir: 1 case
+             1  Rice
+
+        Hope: 4 cases
+             1  Milk (chilled)
+             3  Rice
+
+                      Fridge  Chilled  Chilled    Dry   Dry    Owed   Owed
+        Pantry  Need   space    share     sent  share  sent  before    now
+        Oak     12.5       9     0.50        1   0.63     0    0.00   0.13
+        Elm     12.5       9     0.50        1   0.63     0    0.00   0.13
+        Ash     12.5       9     0.50        0   0.63     1    0.00   0.13
+        Fir     12.5       9     0.50        0   0.63     1    0.00   0.13
+        Hope      50       1     1.00        1   2.50     3    0.00  -0.50
+
+        8 cases donated: 8 sent, 0 unplaced.
+
+        """,
+    )
+
+    replaced = read_file("next")
+    expect run_command("cases pantries --ledger next --out ./next --replace")
+      == failure(2, "./next is one of the inputs; give --out a new name")
+    expect read_file("next") == replaced
   })
 }

@@ -175,6 +175,39 @@ test "a pantry has no share of milk if a gift fills its refrigerator" with scena
   })
 }
 
+test "gifts that a refrigerator can't hold end the unplaced list" with scenarios {
+  cases = "item,cases,chilled,reserved_for\nJuice,4,yes,\nRice,3,no,\nSoup,2,no,Elm\nMilk,2,yes,Elm\nEggs,3,yes,Elm\n"
+  pantries = "pantry,need,fridge_space\nOak,2,2\nElm,1,3\n"
+  with_tool(cases, pantries, () => {
+    expect_report(
+      "--first-week --out next",
+      """
+        Oak: 4 cases
+             2  Juice (chilled)
+             2  Rice
+
+        Elm: 6 cases
+             1  Rice
+             2  Milk (chilled, reserved)
+             1  Eggs (chilled, reserved)
+             2  Soup (reserved)
+
+        UNPLACED (no refrigerator space): 4 cases
+             2  Juice (chilled)
+             2  Eggs (chilled, reserved for Elm)
+
+                      Fridge  Chilled  Chilled    Dry   Dry    Owed  Owed
+        Pantry  Need   space    share     sent  share  sent  before   now
+        Oak        2       2     2.00        2   2.00     2    0.00  0.00
+        Elm        1       3     0.00        0   1.00     1    0.00  0.00
+
+        14 cases donated: 10 sent, 4 unplaced.
+
+        """,
+    )
+  })
+}
+
 // Gifts that are refused
 
 test "cases can't be reserved for a pantry that isn't listed, even 0 of them" with scenarios {
@@ -199,5 +232,13 @@ test "a slip in the heading reserved_for doesn't give a gift away" with scenario
     "item,cases,chilled,{heading}\nRice,6,no,Elm\n",
     "pantry,need,fridge_space\nOak,2,9\nElm,1,9\n",
     "cases, line 1: the heading \"{heading}\" looks like reserved_for; call it reserved_for or rename it",
+  )
+}
+
+test "a missing column is reported before a slip in the heading reserved_for" with scenarios {
+  expect_mistake(
+    "item,cases,Reserved\nRice,6,Elm\n",
+    "pantry,need,fridge_space\nOak,2,9\nElm,1,9\n",
+    "cases, line 1: there's no column called chilled; expected the headings item,cases,chilled",
   )
 }

@@ -241,6 +241,38 @@ test "unplaced cases have parts, and balances wait for pantries and items" with 
   })
 }
 
+test "if no pantry has a need, every item is unplaced" with scenarios {
+  cases = "item,cases,chilled\nRice,3,no\nMilk,1,yes\n"
+  pantries = "pantry,need,fridge_space\nOak,0,9\n"
+  with_tool(cases, pantries, () => {
+    expect_report(
+      "--first-week --out next --by-item",
+      """
+        Oak: 0 cases
+
+        UNPLACED (no pantry has a need): 4 cases
+             1  Milk (chilled)
+             3  Rice
+
+                      Fridge  Chilled  Chilled    Dry   Dry    Owed  Owed
+        Pantry  Need   space    share     sent  share  sent  before   now
+        Oak        0       9     0.00        0   0.00     0    0.00  0.00
+
+        4 cases donated: 0 sent, 4 unplaced.
+
+        Milk (chilled): 1 case, 1 unplaced
+        Pantry  Part  Sent  Owed before  Owed now
+        Oak     0.00     0         0.00      0.00
+
+        Rice: 3 cases, 3 unplaced
+        Pantry  Part  Sent  Owed before  Owed now
+        Oak     0.00     0         0.00      0.00
+
+        """,
+    )
+  })
+}
+
 // The ledger's columns
 
 test "columns keep their order, and new ones follow in packing-list order" with scenarios {
