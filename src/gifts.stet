@@ -1,6 +1,7 @@
 // Sends the cases that a donor reserved for one pantry.
-import ./ledger { Name, Storage }
-import ./week { Pantry }
+import ./ledger { Storage }
+import ./names { Name }
+import ./pantry { Pantry }
 
 // `line` is where the gift first appears in the cases.
 pub data Gift { item: Name, storage: Storage, cases: Size, pantry: Name, line: Int }

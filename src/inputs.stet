@@ -1,9 +1,11 @@
 // Reads the week's two files: the donated cases and the pantries.
 import ./gifts { Gift }
-import ./ledger { Item, Name, Storage }
+import ./ledger { Item, Storage }
+import ./names { Name }
+import ./pantry { Pantry, are_listed_once }
 import ./shares { Weight }
 import ./sheet { Millionths, Mistake, Row }
-import ./week { Lot, Pantry, Stock }
+import ./week { Lot, Stock }
 
 // Rows for the same item and the same storage, as from two donors, are added together if both are
 // shared, or both are reserved for the same pantry.
@@ -92,7 +94,7 @@ fn is_chilled(row: Row) -> Bool {
 }
 
 pub fn read_pantries(text: Str) -> List<Pantry> {
-  claim if succeeds { week.are_listed_once(result) }
+  claim if succeeds { are_listed_once(result) }
 
   var pantries = List<Pantry>(), keys = Set<Text>(), total_need = 0
   sheet.for_each_row(text, ["pantry", "need", "fridge_space"], dittos: :refuse, row => {

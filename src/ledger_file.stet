@@ -1,7 +1,8 @@
 // The ledger as a CSV file, which a person can read and correct.
 import csv
 import unicode
-import ./ledger { Item, Ledger, Name, Storage, key_of }
+import ./ledger { Item, Ledger, Storage }
+import ./names { Name, is_blank, key_of }
 import ./sheet { Headings, Millionths, Mistake, Row }
 
 // The columns that every ledger has. After them, there may be one for the chilled balance, and one
@@ -63,7 +64,7 @@ fn open_columns(edit ledger: Ledger, headings: Headings) -> Map<Item, Int> {
     unescaped = csv.unescape_formula(typed)
     (before, some(after)) = unescaped.cut(':') else continue
     storage = Storage.from_name(key_of(before)) else continue
-    if sheet.is_blank(after) { continue }
+    if is_blank(after) { continue }
 
     name = Name(after)
     item = ledger.open_column(storage, name)
@@ -92,7 +93,7 @@ fn read_entry(row: Row) -> (Name, Int) {
 // Reads a chilled balance or an item's, either of which may be left blank.
 fn read_balance(typed: Str) -> Int? {
   balance = Millionths.read(csv.unescape_formula(unicode.trim(typed)).trim()) else {
-    return if sheet.is_blank(typed) { 0 } else { none }
+    return if is_blank(typed) { 0 } else { none }
   }
 
   if is_in_range(balance) { balance.units } else { none }

@@ -188,7 +188,7 @@ test "awkward items and the largest balances read back" {
 }
 
 test "any item reads back" (name: Text, owed: i32) {
-  if not sheet.is_blank(name) and owed != 0 { expect_item_reads_back(name, owed) }
+  if not is_blank(name) and owed != 0 { expect_item_reads_back(name, owed) }
 }
 
 test "a number that a spreadsheet would round is written as text" {

@@ -4,8 +4,9 @@ import unicode
 import ./division { Division, Placement }
 import ./gifts { Delivery }
 import ./ledger { Item, Ledger, Storage }
+import ./pantry { Pantry }
 import ./sheet { Millionths }
-import ./week { Lot, Pantry, Plan, Stock }
+import ./week { Lot, Plan, Stock }
 
 pub fn write(
   stock: Stock,

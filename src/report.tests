@@ -1,7 +1,7 @@
 import ./gifts { Gift }
 import ./inputs
-import ./ledger { Name }
 import ./ledger_file
+import ./names { Name }
 
 fn report_of(
   case_rows: Str,

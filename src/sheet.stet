@@ -1,7 +1,7 @@
 // Reads CSV files that a person keeps in a spreadsheet.
 import csv
 import unicode
-import ./ledger { Name, key_of }
+import ./names { Name, is_blank, key_of }
 
 pub data Mistake { line: Int, message: Text }
 
@@ -130,8 +130,6 @@ pub fn Headings.check_for_slip(self, column: Str, stem: Str) {
 pub fn Headings.repeated(self, column: Str) -> Mistake {
   Mistake { line: @line, message: "there's more than one column called {column}" }
 }
-
-pub fn is_blank(text: Str) -> Bool { key_of(text).is_empty() }
 
 pub fn cell(row: Row, column: Str) -> Text {
   row.cells.get(column) else panic("the column is one that for_each_row was asked for")

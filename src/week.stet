@@ -5,9 +5,11 @@ import ./division {
 }
 import ./drift
 import ./gifts { Delivery, Gift, chilled_to }
-import ./ledger { Item, Ledger, Name, Storage }
+import ./ledger { Item, Ledger, Storage }
+import ./names { Name }
+import ./pantry { Pantry, are_listed_once }
 import ./rounding
-import ./shares { Taker, Weight, one_case }
+import ./shares { Taker, one_case }
 import ./trading
 
 part history, proofs/week
@@ -17,16 +19,7 @@ pub data Lot { item: Name, cases: Size }
 // `chilled` and `dry` are the cases that are shared.
 pub data Stock { chilled: List<Lot>, dry: List<Lot>, gifts: List<Gift> = [] }
 
-// `need` is in millionths, and `fridge_space` in cases.
-pub data Pantry { name: Name, need: Weight, fridge_space: Size }
-
 pub data Plan { chilled: Division, dry: Division, deliveries: List<Delivery>, next_ledger: Ledger }
-
-pub spec fn are_listed_once(pantries: [Pantry]) -> Bool {
-  every i, pantry in pantries {
-    every j, other in pantries { i == j or pantry.name.key != other.name.key }
-  }
-}
 
 // The shortfall of the pantry with this key among the first `count`, or 0 if there's none.
 spec fn shortfall_of(key: Str, pantries: [Pantry], kind: [Portion], count: Int) -> Int {
