@@ -94,10 +94,14 @@ pub spec fn has_parts(placements: [Placement], lots: [Int], taker_count: Int) ->
 
 // No other way to meet the same totals puts the lots' leftovers where they're more owed. The
 // unplaced cases are those of one more taker, which has no balances.
-pub spec fn takes_turns(kind: Division, lots: [Int], owed_of_lots: [List<Int>]) -> Bool {
-  rows = kind.placements.map(placement => placement.sent + [placement.unplaced])
-  totals = kind.portions.map(portion => portion.cases)
-    + [kind.placements.sum(placement => placement.unplaced)]
+pub spec fn gives_items_to_most_owed(
+  divided: Division,
+  lots: [Int],
+  owed_of_lots: [List<Int>],
+) -> Bool {
+  rows = divided.placements.map(placement => placement.sent + [placement.unplaced])
+  totals = divided.portions.map(portion => portion.cases)
+    + [divided.placements.sum(placement => placement.unplaced)]
   mix.is_most_owed(rows, lots, totals, owed_of_lots)
 }
 
@@ -135,7 +139,7 @@ pub fn divide(lots: [Int], portions: [Portion], owed_of_lots: [List<Int>]) -> Di
   proved require portions.sum(portion => portion.cases) <= lots.sum()
   claim result.portions == portions and accounts_for(result.placements, lots, portions.size)
   claim mixes_evenly(result.placements, lots) and has_parts(result.placements, lots, portions.size)
-  claim takes_turns(result, lots, owed_of_lots)
+  claim gives_items_to_most_owed(result, lots, owed_of_lots)
   claim every j, portion in portions { sent_to(result.placements, j) == portion.cases }
   claim result.placements.sum(placement => placement.unplaced)
     == lots.sum() - portions.sum(portion => portion.cases)

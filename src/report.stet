@@ -86,8 +86,8 @@ fn ledger_notes(pantries: [Pantry], ledger: Ledger) -> List<Text> {
   notes
 }
 
-fn sent(kind: Division) -> Int { kind.placements.sum(placement => placement.sent.sum()) }
-fn unplaced(kind: Division) -> Int { kind.placements.sum(placement => placement.unplaced) }
+fn sent(divided: Division) -> Int { divided.placements.sum(placement => placement.sent.sum()) }
+fn unplaced(divided: Division) -> Int { divided.placements.sum(placement => placement.unplaced) }
 
 fn cases(count: Int) -> Text {
   if count == 1 { "1 case" } else { "{count} cases" }
@@ -193,7 +193,7 @@ fn shares_table(pantries: [Pantry], ledger: Ledger, plan: Plan) -> Text {
 fn item_sections(
   storage: Storage,
   lots: [Lot],
-  kind: Division,
+  divided: Division,
   pantries: [Pantry],
   before: Ledger,
   now: Ledger,
@@ -201,7 +201,7 @@ fn item_sections(
   var sections = List<Text>()
   for i, lot in lots {
     if lot.cases == 0 { continue }
-    placement = kind.placements[i]
+    placement = divided.placements[i]
     left = if placement.unplaced > 0 { ", {placement.unplaced} unplaced" } else { "" }
     var section = "{label(lot, storage)}: {cases(lot.cases)}{left}\n"
     item = Item { storage, key: lot.item.key }

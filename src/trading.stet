@@ -1,4 +1,4 @@
-// Lets pantries trade a leftover chilled case for a dry one, so that they take turns at each kind.
+// Lets pantries trade a leftover chilled case for a dry one, so that each gets its share of both.
 import ./division { Portion, Portions, shortfall }
 import ./ranking
 import ./shares { one_case }

@@ -1,7 +1,7 @@
 // Plans a whole week: the chilled cases, then the dry ones, and the ledger for next week.
 import ./division {
   Division, Placement, Portion, Portions, accounts_for, has_parts, mixes_evenly, sent_to,
-  serves_most_owed, shortfall, takes_turns,
+  serves_most_owed, shortfall, gives_items_to_most_owed,
 }
 import ./drift
 import ./gifts { Delivery, Gift, chilled_to }
@@ -12,7 +12,7 @@ import ./rounding
 import ./shares { Taker, one_case }
 import ./trading
 
-part history, proofs/week
+part history, proofs/history, proofs/week
 
 pub data Lot { item: Name, cases: Size }
 
@@ -22,9 +22,13 @@ pub data Stock { chilled: List<Lot>, dry: List<Lot>, gifts: List<Gift> = [] }
 pub data Plan { chilled: Division, dry: Division, deliveries: List<Delivery>, next_ledger: Ledger }
 
 // The shortfall of the pantry with this key among the first `count`, or 0 if there's none.
-spec fn shortfall_of(key: Str, pantries: [Pantry], kind: [Portion], count: Int) -> Int {
+spec fn shortfall_of(key: Str, pantries: [Pantry], portions: [Portion], count: Int) -> Int {
   range_list(0, count).sum(j => {
-    if pantries.get(j) is some(pantry) and pantry.name.key == key { shortfall(kind, j) } else { 0 }
+    if pantries.get(j) is some(pantry) and pantry.name.key == key {
+      shortfall(portions, j)
+    } else {
+      0
+    }
   })
 }
 
@@ -37,10 +41,10 @@ spec fn room_left(pantries: [Pantry], deliveries: [Delivery]) -> [Taker] {
 }
 
 // The shares follow need as far as there's room, and add up to the cases that aren't unplaced.
-spec fn is_shared_by_need(kind: Division, lots: [Lot], takers: [Taker]) -> Bool {
-  placed = lots.sum(lot => lot.cases) - kind.placements.sum(placement => placement.unplaced)
-  shares.follow_need(kind.portions.map(portion => portion.share), takers)
-    and kind.portions.sum(portion => portion.share) == placed * one_case
+spec fn is_shared_by_need(divided: Division, lots: [Lot], takers: [Taker]) -> Bool {
+  placed = lots.sum(lot => lot.cases) - divided.placements.sum(placement => placement.unplaced)
+  shares.follow_need(divided.portions.map(portion => portion.share), takers)
+    and divided.portions.sum(portion => portion.share) == placed * one_case
 }
 
 // What each pantry is owed of each lot's item.
@@ -74,13 +78,13 @@ spec fn item_shortfall(
   key: Str,
   lots: [Lot],
   pantries: [Pantry],
-  kind: Division,
+  divided: Division,
   count: Int,
 ) -> Int {
   range_list(0, count).sum(i => {
     if lots.get(i) is some(lot)
         and lot.item.key == item_key
-        and kind.placements.get(i) is some(placement) {
+        and divided.placements.get(i) is some(placement) {
       lot_shortfall(key, pantries, placement, pantries.size)
     } else {
       0
@@ -127,12 +131,12 @@ pub fn plan(stock: Stock, pantries: [Pantry], ledger: Ledger) -> Plan {
   claim mixes_evenly(result.dry.placements, stock.dry.map(lot => lot.cases))
 
   // No other such plan puts the items' leftovers where they're more owed.
-  claim takes_turns(
+  claim gives_items_to_most_owed(
     result.chilled,
     stock.chilled.map(lot => lot.cases),
     owed_of_lots(ledger, :chilled, stock.chilled, pantries),
   )
-  claim takes_turns(
+  claim gives_items_to_most_owed(
     result.dry,
     stock.dry.map(lot => lot.cases),
     owed_of_lots(ledger, :dry, stock.dry, pantries),
@@ -299,130 +303,6 @@ pub fn plan(stock: Stock, pantries: [Pantry], ledger: Ledger) -> Plan {
   Plan { chilled, dry, deliveries, next_ledger }
 }
 
-// Taking turns never changes how many chilled or dry cases a pantry gets, or its overall balance.
-pub proof fn item_balances_leave_totals_alone(
-  stock: Stock,
-  pantries: [Pantry],
-  one: Ledger,
-  other: Ledger,
-) {
-  require every key: Text { one.owed(key) == other.owed(key) }
-  require every key: Text { one.owed_chilled(key) == other.owed_chilled(key) }
-  claim if plan(stock, pantries, one) returns first {
-    if plan(stock, pantries, other) returns second {
-      first.chilled.portions == second.chilled.portions
-        and first.dry.portions == second.dry.portions
-        and every key: Text { first.next_ledger.owed(key) == second.next_ledger.owed(key) }
-    }
-  }
-
-  if plan(stock, pantries, one) returns first {
-    if plan(stock, pantries, other) returns second {
-      prove first.deliveries == second.deliveries
-      prove pantries.map(pantry => one.owed(pantry.name.key))
-        == pantries.map(pantry => other.owed(pantry.name.key))
-      prove pantries.map(pantry => one.owed_chilled(pantry.name.key))
-        == pantries.map(pantry => other.owed_chilled(pantry.name.key))
-    }
-  }
-}
-
-// Two plans give out the shared cases in the same way, and leave the same balances.
-spec fn share_alike(one: Plan, other: Plan) -> Bool {
-  one.chilled == other.chilled
-    and one.dry == other.dry
-    and (every key: Text { one.next_ledger.owed(key) == other.next_ledger.owed(key) })
-    and (every key: Text {
-      one.next_ledger.owed_chilled(key) == other.next_ledger.owed_chilled(key)
-    })
-    and every item: Item, key: Text {
-      one.next_ledger.owed_of(item, key) == other.next_ledger.owed_of(item, key)
-    }
-}
-
-// If the reserved cases leave room for every usual share, before any rounding, the shared cases are
-// divided as if there were none, and every balance is the same too.
-pub proof fn gifts_that_fit_change_nothing(stock: Stock, pantries: [Pantry], ledger: Ledger) {
-  spec cases = stock.chilled.sum(lot => lot.cases)
-  spec all_space = pantries.map(pantry => Taker { need: pantry.need, room: pantry.fridge_space })
-  claim if plan(Stock { ..stock, gifts: [] }, pantries, ledger) returns usual {
-    if plan(stock, pantries, ledger) returns week {
-      exact = shares.exact_shares(cases, all_space)
-      if every j, pantry in pantries {
-        exact.amounts[j] <= (pantry.fridge_space - chilled_to(week.deliveries, j)) * exact.unit
-      } {
-        share_alike(week, usual)
-      }
-    }
-  }
-
-  if plan(Stock { ..stock, gifts: [] }, pantries, ledger) returns usual {
-    if plan(stock, pantries, ledger) returns week {
-      spec space_left = room_left(pantries, week.deliveries)
-      prove room_left(pantries, usual.deliveries) == all_space
-      spec exact = shares.exact_shares(cases, all_space)
-      if every j, pantry in pantries {
-        exact.amounts[j] <= (pantry.fridge_space - chilled_to(week.deliveries, j)) * exact.unit
-      } {
-        prove every j in 0..pantries.size { chilled_to(week.deliveries, j) >= 0 }
-        prove shares.still_fit(exact, all_space, space_left)
-        shares.spare_room_changes_nothing(cases, all_space, space_left)
-        spec owed = pantries.map(pantry => ledger.owed(pantry.name.key))
-        prove division.apportion(cases, space_left, owed)
-          == division.apportion(cases, all_space, owed)
-        spec dry_cases = stock.dry.sum(lot => lot.cases)
-        prove room_for(dry_cases, space_left) == room_for(dry_cases, all_space)
-        prove round_shares(stock.chilled, stock.dry, space_left, owed).chilled
-          == round_shares(stock.chilled, stock.dry, all_space, owed).chilled
-        prove round_shares(stock.chilled, stock.dry, space_left, owed)
-          == round_shares(stock.chilled, stock.dry, all_space, owed)
-        prove week.chilled == usual.chilled and week.dry == usual.dry
-      }
-    }
-  }
-}
-
-// Shared cases are divided just as if each refrigerator were smaller by the gifts in it.
-pub proof fn gifts_only_take_space(
-  stock: Stock,
-  pantries: [Pantry],
-  smaller: [Pantry],
-  ledger: Ledger,
-) {
-  require smaller.size == pantries.size
-  require every j, pantry in pantries {
-    smaller[j].name == pantry.name and smaller[j].need == pantry.need
-  }
-
-  claim if plan(stock, pantries, ledger) returns week {
-    if plan(Stock { ..stock, gifts: [] }, smaller, ledger) returns without {
-      if every j, pantry in pantries {
-        smaller[j].fridge_space == pantry.fridge_space - chilled_to(week.deliveries, j)
-      } {
-        week.chilled == without.chilled and week.dry == without.dry
-      }
-    }
-  }
-
-  if plan(stock, pantries, ledger) returns week {
-    if plan(Stock { ..stock, gifts: [] }, smaller, ledger) returns without {
-      if every j, pantry in pantries {
-        smaller[j].fridge_space == pantry.fridge_space - chilled_to(week.deliveries, j)
-      } {
-        prove room_left(pantries, week.deliveries) == room_left(smaller, without.deliveries)
-        prove pantries.map(pantry => ledger.owed(pantry.name.key))
-          == smaller.map(pantry => ledger.owed(pantry.name.key))
-        prove pantries.map(pantry => ledger.owed_chilled(pantry.name.key))
-          == smaller.map(pantry => ledger.owed_chilled(pantry.name.key))
-        prove owed_of_lots(ledger, :chilled, stock.chilled, pantries)
-          == owed_of_lots(ledger, :chilled, stock.chilled, smaller)
-        prove owed_of_lots(ledger, :dry, stock.dry, pantries)
-          == owed_of_lots(ledger, :dry, stock.dry, smaller)
-      }
-    }
-  }
-}
-
 fn with_cold_room(pantries: [Pantry], space_left: [Size]) -> List<Taker> {
   require space_left.size == pantries.size
 
@@ -433,8 +313,8 @@ spec fn room_for(cases: Int, takers: [Taker]) -> [Taker] {
   takers.map(taker => Taker { need: taker.need, room: Size.of(cases) else 0 })
 }
 
-spec fn owed_after(owed: [Int], kind: [Portion]) -> [Int] {
-  range_list(0, owed.size).map(j => owed[j] + shortfall(kind, j))
+spec fn owed_after(owed: [Int], portions: [Portion]) -> [Int] {
+  range_list(0, owed.size).map(j => owed[j] + shortfall(portions, j))
 }
 
 // Rounds the chilled shares and then the dry ones, by each pantry's overall balance.
@@ -504,7 +384,7 @@ fn credit_items(
   storage: Storage,
   lots: [Lot],
   pantries: [Pantry],
-  kind: Division,
+  divided: Division,
 ) {
   claim every key: Text { ledger.owed(key) == (old ledger).owed(key) }
   claim every key: Text { ledger.owed_chilled(key) == (old ledger).owed_chilled(key) }
@@ -512,7 +392,7 @@ fn credit_items(
     ledger.owed_of(item, key)
       == (old ledger).owed_of(item, key)
         + if item.storage == storage {
-          item_shortfall(item.key, key, lots, pantries, kind, lots.size)
+          item_shortfall(item.key, key, lots, pantries, divided, lots.size)
         } else {
           0
         }
@@ -525,14 +405,14 @@ fn credit_items(
       ledger.owed_of(item, key)
         == (old ledger).owed_of(item, key)
           + if item.storage == storage {
-            item_shortfall(item.key, key, lots, pantries, kind, i)
+            item_shortfall(item.key, key, lots, pantries, divided, i)
           } else {
             0
           }
     }
 
     column = ledger.open_column(storage, lot.item)
-    credit_lot(edit ledger, column, pantries, kind.placements[i])
+    credit_lot(edit ledger, column, pantries, divided.placements[i])
   }
 }
 

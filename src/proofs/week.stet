@@ -1,96 +1,133 @@
-// Why each half of a week's plan is a fair round, in the sense that the module drift needs.
+// Rules that compare two plans of a week, and the lemmas that the proof of `plan` needs.
 part of week
 
-proof fn shortfalls_cancel(kind: [Portion]) {
-  claim range_list(0, kind.size).sum(j => shortfall(kind, j))
-    == kind.sum(portion => portion.share) - kind.sum(portion => portion.cases) * one_case
-}
-
-spec fn balances(ledger: Ledger, roster: [Text]) -> [Int] { roster.map(key => ledger.owed(key)) }
-
-spec fn after_round(before: [Int], roster: [Text], pantries: [Pantry], kind: [Portion]) -> [Int] {
-  range_list(0, roster.size)
-    .map(i => (before.get(i) else 0) + shortfall_of(roster[i], pantries, kind, pantries.size))
-}
-
-// The balances in this week's order are the same as those in the roster's order.
-spec fn balances_agree(owed: [Int], pantries: [Pantry], by_roster: [Int], roster: [Text]) -> Bool {
-  owed.size == pantries.size and by_roster.size == roster.size and every i, key in roster {
-    every j, pantry in pantries {
-      if pantry.name.key == key { owed[j] == by_roster[i] }
-    }
-  }
-}
-
-// A round that's fair among this week's pantries is fair among all of them.
-proof fn round_is_fair(
-  before: [Int],
-  roster: [Text],
+// Item balances never change how many chilled or dry cases a pantry gets, or its overall balance.
+pub proof fn item_balances_leave_totals_alone(
+  stock: Stock,
   pantries: [Pantry],
-  kind: [Portion],
-  owed: [Int],
+  one: Ledger,
+  other: Ledger,
 ) {
-  require are_listed_once(pantries), is_on_roster(pantries, roster)
-  require balances_agree(owed, pantries, before, roster), serves_most_owed(kind, owed)
-  require range_list(0, pantries.size).sum(j => shortfall(kind, j)) == 0
-
-  spec after = after_round(before, roster, pantries, kind)
-  claim drift.is_fair_round(before, after)
-  claim every j, pantry in pantries {
-    shortfall_of(pantry.name.key, pantries, kind, pantries.size) == shortfall(kind, j)
-  }
-
-  shortfalls_add_up(roster, pantries, kind, pantries.size)
-  prove after.sum() == before.sum() by {
-    rounding.sums_add(
-      before,
-      roster.map(key => shortfall_of(key, pantries, kind, pantries.size)),
-      after,
-    )
-  }
-
-  prove every i, key in roster {
-    after[i] == before[i] or any j in 0..pantries.size {
-      before[i] == owed[j] and after[i] == owed[j] + shortfall(kind, j)
-    }
-  } by {
-    shortfall_by_key(key, pantries, kind, pantries.size)
-  }
-}
-
-proof fn shortfall_by_key(key: Str, pantries: [Pantry], kind: [Portion], count: Int) {
-  require are_listed_once(pantries), 0 <= count <= pantries.size
-  claim every j in 0..count {
-    if pantries[j].name.key == key {
-      shortfall_of(key, pantries, kind, count) == shortfall(kind, j)
+  require every key: Text { one.owed(key) == other.owed(key) }
+  require every key: Text { one.owed_chilled(key) == other.owed_chilled(key) }
+  claim if plan(stock, pantries, one) returns first {
+    if plan(stock, pantries, other) returns second {
+      first.chilled.portions == second.chilled.portions
+        and first.dry.portions == second.dry.portions
+        and every key: Text { first.next_ledger.owed(key) == second.next_ledger.owed(key) }
     }
   }
 
-  claim if every j in 0..count { pantries[j].name.key != key } {
-    shortfall_of(key, pantries, kind, count) == 0
-  }
-
-  if count > 0 { shortfall_by_key(key, pantries, kind, count - 1) }
-}
-
-proof fn shortfalls_add_up(roster: [Text], pantries: [Pantry], kind: [Portion], count: Int) {
-  require is_on_roster(pantries, roster), 0 <= count <= pantries.size
-  claim roster.sum(key => shortfall_of(key, pantries, kind, count))
-    == range_list(0, count).sum(j => shortfall(kind, j))
-
-  if count > 0 {
-    shortfalls_add_up(roster, pantries, kind, count - 1)
-    one_more_pantry(roster, pantries, kind, count - 1)
+  if plan(stock, pantries, one) returns first {
+    if plan(stock, pantries, other) returns second {
+      prove first.deliveries == second.deliveries
+      prove pantries.map(pantry => one.owed(pantry.name.key))
+        == pantries.map(pantry => other.owed(pantry.name.key))
+      prove pantries.map(pantry => one.owed_chilled(pantry.name.key))
+        == pantries.map(pantry => other.owed_chilled(pantry.name.key))
+    }
   }
 }
 
-proof fn one_more_pantry(roster: [Text], pantries: [Pantry], kind: [Portion], j: Int) {
-  require 0 <= j < pantries.size
-  claim roster.sum(key => shortfall_of(key, pantries, kind, j + 1))
-    == roster.sum(key => shortfall_of(key, pantries, kind, j))
-      + roster.count(key => key == pantries[j].name.key) * shortfall(kind, j)
+// Two plans give out the shared cases in the same way, and leave the same balances.
+spec fn share_alike(one: Plan, other: Plan) -> Bool {
+  one.chilled == other.chilled
+    and one.dry == other.dry
+    and (every key: Text { one.next_ledger.owed(key) == other.next_ledger.owed(key) })
+    and (every key: Text {
+      one.next_ledger.owed_chilled(key) == other.next_ledger.owed_chilled(key)
+    })
+    and every item: Item, key: Text {
+      one.next_ledger.owed_of(item, key) == other.next_ledger.owed_of(item, key)
+    }
+}
 
-  if roster.size > 0 { one_more_pantry(roster[1..], pantries, kind, j) }
+// If the reserved cases leave room for every usual share, before any rounding, the shared cases are
+// divided as if there were none, and every balance is the same too.
+pub proof fn gifts_that_fit_change_nothing(stock: Stock, pantries: [Pantry], ledger: Ledger) {
+  spec cases = stock.chilled.sum(lot => lot.cases)
+  spec all_space = pantries.map(pantry => Taker { need: pantry.need, room: pantry.fridge_space })
+  claim if plan(Stock { ..stock, gifts: [] }, pantries, ledger) returns usual {
+    if plan(stock, pantries, ledger) returns week {
+      exact = shares.exact_shares(cases, all_space)
+      if every j, pantry in pantries {
+        exact.amounts[j] <= (pantry.fridge_space - chilled_to(week.deliveries, j)) * exact.unit
+      } {
+        share_alike(week, usual)
+      }
+    }
+  }
+
+  if plan(Stock { ..stock, gifts: [] }, pantries, ledger) returns usual {
+    if plan(stock, pantries, ledger) returns week {
+      spec space_left = room_left(pantries, week.deliveries)
+      prove room_left(pantries, usual.deliveries) == all_space
+      spec exact = shares.exact_shares(cases, all_space)
+      if every j, pantry in pantries {
+        exact.amounts[j] <= (pantry.fridge_space - chilled_to(week.deliveries, j)) * exact.unit
+      } {
+        prove every j in 0..pantries.size { chilled_to(week.deliveries, j) >= 0 }
+        prove shares.still_fit(exact, all_space, space_left)
+        shares.spare_room_changes_nothing(cases, all_space, space_left)
+        spec owed = pantries.map(pantry => ledger.owed(pantry.name.key))
+        prove division.apportion(cases, space_left, owed)
+          == division.apportion(cases, all_space, owed)
+        spec dry_cases = stock.dry.sum(lot => lot.cases)
+        prove room_for(dry_cases, space_left) == room_for(dry_cases, all_space)
+        prove round_shares(stock.chilled, stock.dry, space_left, owed).chilled
+          == round_shares(stock.chilled, stock.dry, all_space, owed).chilled
+        prove round_shares(stock.chilled, stock.dry, space_left, owed)
+          == round_shares(stock.chilled, stock.dry, all_space, owed)
+        prove week.chilled == usual.chilled and week.dry == usual.dry
+      }
+    }
+  }
+}
+
+// Shared cases are divided just as if each refrigerator were smaller by the gifts in it.
+pub proof fn gifts_only_take_space(
+  stock: Stock,
+  pantries: [Pantry],
+  smaller: [Pantry],
+  ledger: Ledger,
+) {
+  require smaller.size == pantries.size
+  require every j, pantry in pantries {
+    smaller[j].name == pantry.name and smaller[j].need == pantry.need
+  }
+
+  claim if plan(stock, pantries, ledger) returns week {
+    if plan(Stock { ..stock, gifts: [] }, smaller, ledger) returns without {
+      if every j, pantry in pantries {
+        smaller[j].fridge_space == pantry.fridge_space - chilled_to(week.deliveries, j)
+      } {
+        week.chilled == without.chilled and week.dry == without.dry
+      }
+    }
+  }
+
+  if plan(stock, pantries, ledger) returns week {
+    if plan(Stock { ..stock, gifts: [] }, smaller, ledger) returns without {
+      if every j, pantry in pantries {
+        smaller[j].fridge_space == pantry.fridge_space - chilled_to(week.deliveries, j)
+      } {
+        prove room_left(pantries, week.deliveries) == room_left(smaller, without.deliveries)
+        prove pantries.map(pantry => ledger.owed(pantry.name.key))
+          == smaller.map(pantry => ledger.owed(pantry.name.key))
+        prove pantries.map(pantry => ledger.owed_chilled(pantry.name.key))
+          == smaller.map(pantry => ledger.owed_chilled(pantry.name.key))
+        prove owed_of_lots(ledger, :chilled, stock.chilled, pantries)
+          == owed_of_lots(ledger, :chilled, stock.chilled, smaller)
+        prove owed_of_lots(ledger, :dry, stock.dry, pantries)
+          == owed_of_lots(ledger, :dry, stock.dry, smaller)
+      }
+    }
+  }
+}
+
+proof fn shortfalls_cancel(portions: [Portion]) {
+  claim range_list(0, portions.size).sum(j => shortfall(portions, j))
+    == portions.sum(portion => portion.share) - portions.sum(portion => portion.cases) * one_case
 }
 
 // A share fits in a whole number of cases, so it still fits if a trade rounds it up.
