@@ -12,7 +12,7 @@ import ./rounding
 import ./shares { Taker, one_case }
 import ./trading
 
-part history, proofs/history, proofs/week
+part credits, history, proofs/history, proofs/week
 
 pub data Lot { item: Name, cases: Size }
 
@@ -249,55 +249,24 @@ pub fn plan(stock: Stock, pantries: [Pantry], ledger: Ledger) -> Plan {
         + shortfall_of(key, pantries, result.chilled.portions, pantries.size)
   }
 
+  // Send the reserved cases, which leaves less refrigerator space for the shared ones.
   (deliveries, space_left) = gifts.deliver(stock.gifts, pantries)
-  owed = pantries.map(pantry => ledger.owed(pantry.name.key))
   takers = with_cold_room(pantries, space_left)
+
+  // Round each pantry's shares to whole cases, and let pantries trade their leftovers.
+  owed = pantries.map(pantry => ledger.owed(pantry.name.key))
+  owed_chilled = pantries.map(pantry => ledger.owed_chilled(pantry.name.key))
   untraded = round_shares(stock.chilled, stock.dry, takers, owed)
-  portions = trading.trade(untraded, pantries.map(pantry => ledger.owed_chilled(pantry.name.key)))
-  spec all_chilled = stock.chilled.sum(lot => lot.cases)
-  prove takers == room_left(pantries, deliveries) and takers.sum(taker => taker.need) == all_need
-  proof trade_keeps_room(untraded, portions, all_chilled, takers)
+  portions = trading.trade(untraded, owed_chilled)
+  proof trade_keeps_rules(stock, pantries, deliveries, takers, untraded, portions)
 
-  chilled = division.divide(
-    stock.chilled.map(lot => lot.cases),
-    portions.chilled,
-    item_balances(ledger, :chilled, stock.chilled, pantries),
-  )
+  // Pick the items that make up each pantry's cases.
+  chilled = pick_items(ledger, :chilled, stock.chilled, pantries, portions.chilled)
+  dry = pick_items(ledger, :dry, stock.dry, pantries, portions.dry)
 
-  dry = division.divide(
-    stock.dry.map(lot => lot.cases),
-    portions.dry,
-    item_balances(ledger, :dry, stock.dry, pantries),
-  )
-
-  prove every key: Text {
-    shortfall_of(key, pantries, portions.chilled, pantries.size)
-        + shortfall_of(key, pantries, portions.dry, pantries.size)
-      == shortfall_of(key, pantries, untraded.chilled, pantries.size)
-        + shortfall_of(key, pantries, untraded.dry, pantries.size)
-  }
-
-  proof shortfalls_cancel(portions.chilled)
-  proof shortfalls_cancel(portions.dry)
-
+  // Record what each pantry gained or lost by all that rounding.
   var next_ledger = ledger
-  for j, pantry in pantries {
-    invariant every key: Text {
-      next_ledger.owed(key)
-        == ledger.owed(key)
-          + shortfall_of(key, pantries, portions.chilled, j)
-          + shortfall_of(key, pantries, portions.dry, j)
-    }
-
-    invariant every key: Text {
-      next_ledger.owed_chilled(key)
-        == ledger.owed_chilled(key) + shortfall_of(key, pantries, portions.chilled, j)
-    }
-
-    next_ledger.credit(pantry.name, portions.chilled[j].shortfall() + portions.dry[j].shortfall())
-    next_ledger.credit_chilled(pantry.name, portions.chilled[j].shortfall())
-  }
-
+  credit_portions(edit next_ledger, pantries, portions)
   credit_items(edit next_ledger, :chilled, stock.chilled, pantries, chilled)
   credit_items(edit next_ledger, :dry, stock.dry, pantries, dry)
   Plan { chilled, dry, deliveries, next_ledger }
@@ -364,6 +333,21 @@ fn round_shares(chilled_lots: [Lot], dry_lots: [Lot], cold_room: [Taker], owed: 
   Portions { chilled, dry }
 }
 
+// Decides which of the lots, all of one storage, make up each pantry's portion.
+fn pick_items(
+  ledger: Ledger,
+  storage: Storage,
+  lots: [Lot],
+  pantries: [Pantry],
+  portions: [Portion],
+) -> Division {
+  proved require portions.all(portion => portion.cases >= 0)
+  proved require portions.sum(portion => portion.cases) <= lots.sum(lot => lot.cases)
+
+  owed = item_balances(ledger, storage, lots, pantries)
+  division.divide(lots.map(lot => lot.cases), portions, owed)
+}
+
 fn item_balances(
   ledger: Ledger,
   storage: Storage,
@@ -376,62 +360,4 @@ fn item_balances(
     item = Item { storage, key: lot.item.key }
     pantries.map(pantry => ledger.owed_of(item, pantry.name.key))
   })
-}
-
-// Adds each pantry's part of each lot to its balance of that item, and subtracts what it's sent.
-fn credit_items(
-  edit ledger: Ledger,
-  storage: Storage,
-  lots: [Lot],
-  pantries: [Pantry],
-  divided: Division,
-) {
-  claim every key: Text { ledger.owed(key) == (old ledger).owed(key) }
-  claim every key: Text { ledger.owed_chilled(key) == (old ledger).owed_chilled(key) }
-  claim every item: Item, key: Text {
-    ledger.owed_of(item, key)
-      == (old ledger).owed_of(item, key)
-        + if item.storage == storage {
-          item_shortfall(item.key, key, lots, pantries, divided, lots.size)
-        } else {
-          0
-        }
-  }
-
-  for i, lot in lots {
-    invariant every key: Text { ledger.owed(key) == (old ledger).owed(key) }
-    invariant every key: Text { ledger.owed_chilled(key) == (old ledger).owed_chilled(key) }
-    invariant every item: Item, key: Text {
-      ledger.owed_of(item, key)
-        == (old ledger).owed_of(item, key)
-          + if item.storage == storage {
-            item_shortfall(item.key, key, lots, pantries, divided, i)
-          } else {
-            0
-          }
-    }
-
-    column = ledger.open_column(storage, lot.item)
-    credit_lot(edit ledger, column, pantries, divided.placements[i])
-  }
-}
-
-fn credit_lot(edit ledger: Ledger, item: Item, pantries: [Pantry], placement: Placement) {
-  claim every key: Text { ledger.owed(key) == (old ledger).owed(key) }
-  claim every key: Text { ledger.owed_chilled(key) == (old ledger).owed_chilled(key) }
-  claim every other: Item, key: Text {
-    ledger.owed_of(other, key)
-      == (old ledger).owed_of(other, key)
-        + if other == item { lot_shortfall(key, pantries, placement, pantries.size) } else { 0 }
-  }
-
-  for j, pantry in pantries {
-    invariant every other: Item, key: Text {
-      ledger.owed_of(other, key)
-        == (old ledger).owed_of(other, key)
-          + if other == item { lot_shortfall(key, pantries, placement, j) } else { 0 }
-    }
-
-    ledger.credit_item(item, pantry.name, placement.parts[j] - placement.sent[j] * one_case)
-  }
 }

@@ -125,15 +125,24 @@ pub proof fn gifts_only_take_space(
   }
 }
 
-proof fn shortfalls_cancel(portions: [Portion]) {
-  claim range_list(0, portions.size).sum(j => shortfall(portions, j))
-    == portions.sum(portion => portion.share) - portions.sum(portion => portion.cases) * one_case
-}
+// What rounding makes true of the space and the balances is still true after the trade.
+proof fn trade_keeps_rules(
+  stock: Stock,
+  pantries: [Pantry],
+  deliveries: [Delivery],
+  takers: [Taker],
+  before: Portions,
+  after: Portions,
+) {
+  spec cases = stock.chilled.sum(lot => lot.cases)
 
-// A share fits in a whole number of cases, so it still fits if a trade rounds it up.
-proof fn trade_keeps_room(before: Portions, after: Portions, cases: Int, takers: [Taker]) {
+  require takers == room_left(pantries, deliveries)
   require trading.is_even_trade(before, after), division.fill_room(before.chilled, cases, takers)
-  require division.are_rounded(after.chilled)
+  require division.are_rounded(after.chilled), division.are_rounded(after.dry)
+
+  claim takers.sum(taker => taker.need) == pantries.sum(pantry => pantry.need)
+
+  // A share fits in a whole number of cases, so it still fits if a trade rounds it up.
   claim after.chilled.map(portion => portion.share) == before.chilled.map(portion => portion.share)
   claim every j, taker in takers {
     after.chilled[j].cases <= taker.room
@@ -142,4 +151,22 @@ proof fn trade_keeps_room(before: Portions, after: Portions, cases: Int, takers:
         after.chilled[j].cases == taker.room
       }
   }
+
+  claim every key: Text {
+    shortfall_of(key, pantries, after.chilled, pantries.size)
+        + shortfall_of(key, pantries, after.dry, pantries.size)
+      == shortfall_of(key, pantries, before.chilled, pantries.size)
+        + shortfall_of(key, pantries, before.dry, pantries.size)
+  }
+
+  claim range_list(0, pantries.size).sum(j => shortfall(after.chilled, j)) == 0
+  claim range_list(0, pantries.size).sum(j => shortfall(after.dry, j)) == 0
+
+  shortfalls_cancel(after.chilled)
+  shortfalls_cancel(after.dry)
+}
+
+proof fn shortfalls_cancel(portions: [Portion]) {
+  claim range_list(0, portions.size).sum(j => shortfall(portions, j))
+    == portions.sum(portion => portion.share) - portions.sum(portion => portion.cases) * one_case
 }
