@@ -79,6 +79,7 @@ pub proof fn gifts_that_fit_change_nothing(stock: Stock, pantries: [Pantry], led
         prove round_shares(stock.chilled, stock.dry, space_left, owed)
           == round_shares(stock.chilled, stock.dry, all_space, owed)
         prove week.chilled == usual.chilled and week.dry == usual.dry
+        same_credits(stock, pantries, ledger, week, usual)
       }
     }
   }
@@ -111,18 +112,53 @@ pub proof fn gifts_only_take_space(
       if every j, pantry in pantries {
         smaller[j].fridge_space == pantry.fridge_space - chilled_to(week.deliveries, j)
       } {
-        prove room_left(pantries, week.deliveries) == room_left(smaller, without.deliveries)
-        prove pantries.map(pantry => ledger.owed(pantry.name.key))
-          == smaller.map(pantry => ledger.owed(pantry.name.key))
-        prove pantries.map(pantry => ledger.owed_chilled(pantry.name.key))
-          == smaller.map(pantry => ledger.owed_chilled(pantry.name.key))
-        prove owed_of_lots(ledger, :chilled, stock.chilled, pantries)
-          == owed_of_lots(ledger, :chilled, stock.chilled, smaller)
-        prove owed_of_lots(ledger, :dry, stock.dry, pantries)
-          == owed_of_lots(ledger, :dry, stock.dry, smaller)
+        same_room_left(pantries, week.deliveries, smaller, without.deliveries)
+        same_balances(stock, pantries, smaller, ledger)
       }
     }
   }
+}
+
+// Two plans that divide the shared cases in the same way leave the same balances.
+proof fn same_credits(stock: Stock, pantries: [Pantry], ledger: Ledger, one: Plan, other: Plan) {
+  spec portions = Portions { chilled: one.chilled.portions, dry: one.dry.portions }
+
+  require one.chilled == other.chilled, one.dry == other.dry
+  require credits_overall(ledger, one.next_ledger, pantries, portions)
+  require credits_overall(ledger, other.next_ledger, pantries, portions)
+  require credits_chilled(ledger, one.next_ledger, pantries, portions)
+  require credits_chilled(ledger, other.next_ledger, pantries, portions)
+  require credits_each_item(ledger, one, stock, pantries)
+  require credits_each_item(ledger, other, Stock { ..stock, gifts: [] }, pantries)
+
+  claim share_alike(one, other)
+}
+
+proof fn same_room_left(
+  pantries: [Pantry],
+  sent: [Delivery],
+  smaller: [Pantry],
+  unsent: [Delivery],
+) {
+  require smaller.size == pantries.size, unsent.size == 0
+  require every j, pantry in pantries {
+    smaller[j].need == pantry.need
+      and smaller[j].fridge_space == pantry.fridge_space - chilled_to(sent, j)
+  }
+
+  claim room_left(pantries, sent) == room_left(smaller, unsent)
+}
+
+// A pantry's balances depend on nothing but its name.
+proof fn same_balances(stock: Stock, one: [Pantry], other: [Pantry], ledger: Ledger) {
+  require other.size == one.size, every j, pantry in one { other[j].name == pantry.name }
+  claim one.map(pantry => ledger.owed(pantry.name.key))
+    == other.map(pantry => ledger.owed(pantry.name.key))
+  claim one.map(pantry => ledger.owed_chilled(pantry.name.key))
+    == other.map(pantry => ledger.owed_chilled(pantry.name.key))
+  claim owed_of_lots(ledger, :chilled, stock.chilled, one)
+    == owed_of_lots(ledger, :chilled, stock.chilled, other)
+  claim owed_of_lots(ledger, :dry, stock.dry, one) == owed_of_lots(ledger, :dry, stock.dry, other)
 }
 
 // What rounding makes true of the space and the balances is still true after the trade.
@@ -141,6 +177,7 @@ proof fn trade_keeps_rules(
   require division.are_rounded(after.chilled), division.are_rounded(after.dry)
 
   claim takers.sum(taker => taker.need) == pantries.sum(pantry => pantry.need)
+  claim if pantries.any(pantry => pantry.need > 0) { takers.sum(taker => taker.need) > 0 }
 
   // A share fits in a whole number of cases, so it still fits if a trade rounds it up.
   claim after.chilled.map(portion => portion.share) == before.chilled.map(portion => portion.share)
