@@ -31,8 +31,10 @@ fn credit_portions(edit ledger: Ledger, pantries: [Pantry], portions: Portions) 
         == (old ledger).owed_chilled(key) + shortfall_of(key, pantries, portions.chilled, j)
     }
 
-    ledger.credit(pantry.name, portions.chilled[j].shortfall() + portions.dry[j].shortfall())
-    ledger.credit_chilled(pantry.name, portions.chilled[j].shortfall())
+    chilled = portions.chilled[j].shortfall()
+    ledger.open_account(pantry.name)
+    ledger.credit(:overall, pantry.name, chilled + portions.dry[j].shortfall())
+    ledger.credit(:chilled, pantry.name, chilled)
   }
 }
 
@@ -83,6 +85,7 @@ fn credit_lot(edit ledger: Ledger, item: Item, pantries: [Pantry], placement: Pl
         + if other == item { lot_shortfall(key, pantries, placement, pantries.size) } else { 0 }
   }
 
+  balance = Balance.item(item)
   for j, pantry in pantries {
     invariant every other: Item, key: Text {
       ledger.owed_of(other, key)
@@ -90,6 +93,6 @@ fn credit_lot(edit ledger: Ledger, item: Item, pantries: [Pantry], placement: Pl
           + if other == item { lot_shortfall(key, pantries, placement, j) } else { 0 }
     }
 
-    ledger.credit_item(item, pantry.name, placement.parts[j] - placement.sent[j] * one_case)
+    ledger.credit(balance, pantry.name, placement.parts[j] - placement.sent[j] * one_case)
   }
 }

@@ -30,13 +30,14 @@ pub fn read(text: Str) -> Ledger {
     }
 
     holder = if can_add(ledger.owed(name.key), owed) { name } else { name.set_apart() }
-    ledger.credit(holder, owed)
+    ledger.open_account(holder)
+    ledger.credit(:overall, holder, owed)
 
     // The other balances are set apart alone, so that they have no say in the pantry's overall one.
     chilled = read_balance(sheet.cell(row, chilled_column))
       else fail sheet.bad_cell(row, chilled_column, expected_balance)
     chilled_fits = can_add(ledger.owed_chilled(holder.key), chilled)
-    ledger.credit_chilled(if chilled_fits { holder } else { name.set_apart() }, chilled)
+    ledger.credit(:chilled, if chilled_fits { holder } else { name.set_apart() }, chilled)
     for item, at in positions {
       balance = read_balance(row.typed[at]) else {
         column = heading(item, ledger.columns[item].name)
@@ -44,7 +45,7 @@ pub fn read(text: Str) -> Ledger {
       }
 
       fits = can_add(ledger.owed_of(item, holder.key), balance)
-      ledger.credit_item(item, if fits { holder } else { name.set_apart() }, balance)
+      ledger.credit(:item(item), if fits { holder } else { name.set_apart() }, balance)
     }
   })
 

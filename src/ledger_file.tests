@@ -1,6 +1,10 @@
 fn ledger_of(balances: [(Text, Int)]) -> Ledger {
   var ledger = Ledger()
-  for (pantry, owed) in balances { ledger.credit(Name(pantry), owed) }
+  for (pantry, owed) in balances {
+    ledger.open_account(Name(pantry))
+    ledger.credit(:overall, Name(pantry), owed)
+  }
+
   ledger
 }
 
@@ -165,7 +169,7 @@ test "only owed refuses an exponent that has no minus sign" {
 fn expect_item_reads_back(typed: Str, owed: Int) {
   var ledger = ledger_of([("Oak", 1)])
   item = ledger.open_column(:chilled, Name(typed))
-  ledger.credit_item(item, Name("Elm"), owed)
+  ledger.credit(:item(item), Name("Elm"), owed)
   expect read(write(ledger)) == ledger
 }
 
@@ -224,8 +228,9 @@ test "chilled balances are saved straight after owed, unless they're all 0" {
 test "any chilled balances read back" (balances: List<(i32, i32)>) {
   var ledger = Ledger()
   for j, (owed, chilled) in balances {
-    ledger.credit(Name("{j}"), owed)
-    ledger.credit_chilled(Name("{j}"), chilled)
+    ledger.open_account(Name("{j}"))
+    ledger.credit(:overall, Name("{j}"), owed)
+    ledger.credit(:chilled, Name("{j}"), chilled)
   }
 
   expect read(write(ledger)) == ledger

@@ -3,7 +3,7 @@
 import ./division { Division, Placement, Portion, Portions, sent_to, serves_most_owed, shortfall }
 import ./drift
 import ./gifts { Delivery, Gift, chilled_to }
-import ./ledger { Item, Ledger, Storage }
+import ./ledger { Balance, Item, Ledger, Storage }
 import ./names { Name }
 import ./pantry { Pantry, are_listed_once }
 import ./rounding

@@ -31,8 +31,8 @@ test "whoever loses the chilled leftover wins the dry one" {
 
 test "a tie goes to the pantry listed first this week, whatever its name, need or ledger row" {
   var ledger = Ledger()
-  ledger.credit(Name("a"), -250_000)
-  ledger.credit(Name("b"), 250_000)
+  ledger.credit(:overall, Name("a"), -250_000)
+  ledger.credit(:overall, Name("b"), 250_000)
   pantries = [pantry("a", 3, 9), pantry("b", 1, 9)]
   listed = if each(false, true) { pantries.reversed() } else { copy pantries[..] }
   expect plan(stock_of(1, 0), listed, ledger).chilled.placements[0].sent == [1, 0]
@@ -41,7 +41,7 @@ test "a tie goes to the pantry listed first this week, whatever its name, need o
 
 test "a millionth of a case in the ledger breaks a tie" {
   var ledger = Ledger()
-  ledger.credit(Name("b"), 1)
+  ledger.credit(:overall, Name("b"), 1)
   pantries = [pantry("a", 1, 9), pantry("b", 1, 9)]
   expect plan(stock_of(1, 0), pantries, ledger).chilled.placements[0].sent == [0, 1]
   expect plan(stock_of(0, 1), pantries, ledger).dry.placements[0].sent == [0, 1]
@@ -194,12 +194,12 @@ test "item balances never change a pantry's cases or its overall balance" (
   lots = lots_of(List.filled_by(3, i => ("item {i}", cases[i])))
   pantries = List.filled_by(3, j => pantry("{j}", drawn[j].0, drawn[j].1))
   var plain = Ledger()
-  for j, listed in pantries { plain.credit(listed.name, drawn[j].2) }
+  for j, listed in pantries { plain.credit(:overall, listed.name, drawn[j].2) }
 
   var full = copy plain
   for i in 0..6 {
     item = full.open_column(if i < 3 { :chilled } else { :dry }, lots[i % 3].item)
-    for j, listed in pantries { full.credit_item(item, listed.name, drawn[j].3[i]) }
+    for j, listed in pantries { full.credit(:item(item), listed.name, drawn[j].3[i]) }
   }
 
   stock = Stock { chilled: lots, dry: lots }
@@ -243,7 +243,7 @@ test "gifts never overfill a refrigerator, and change nothing else if they fit" 
 ) {
   pantries = List.filled_by(3, j => pantry("{j}", drawn[j].0 + 1, drawn[j].1))
   var ledger = Ledger()
-  for j, listed in pantries { ledger.credit(listed.name, drawn[j].2) }
+  for j, listed in pantries { ledger.credit(:overall, listed.name, drawn[j].2) }
 
   shared = stock_of(chilled, dry)
   reserved = given.map(((to, storage, cases)) => Gift { ..milk_for("{to % 3}", cases), storage })
@@ -285,7 +285,7 @@ test "shared cases are divided just as if each refrigerator were smaller by the 
     pantries.push(pantry("{j}", need + 1, space))
     smaller.push(pantry("{j}", need + 1, max(space - cases, 0)))
     given.push(milk_for("{j}", cases))
-    ledger.credit(Name("{j}"), owed)
+    ledger.credit(:overall, Name("{j}"), owed)
   }
 
   week = plan(Stock { ..stock_of(chilled, dry), gifts: given }, pantries, ledger)
@@ -331,9 +331,9 @@ test "trading never changes a pantry's total or its overall balance, or overfill
   for j, (need, space, given, owed, owed_chilled) in drawn {
     pantries.push(pantry("{j}", need + 1, space))
     stock.gifts.push(milk_for("{j}", given))
-    plain.credit(Name("{j}"), owed)
-    full.credit(Name("{j}"), owed)
-    full.credit_chilled(Name("{j}"), owed_chilled)
+    plain.credit(:overall, Name("{j}"), owed)
+    full.credit(:overall, Name("{j}"), owed)
+    full.credit(:chilled, Name("{j}"), owed_chilled)
   }
 
   (first, second) = (plan(stock, pantries, plain), plan(stock, pantries, full))
