@@ -7,21 +7,17 @@ import ./shares { Weight }
 import ./sheet { Millionths, Mistake, Row }
 import ./week { Lot, Stock }
 
+// A slip in this heading would share out every gift, so it's refused rather than ignored.
+const reserved_for = sheet.Optional { column: "reserved_for", stem: "reserv" }
+
 // Rows for the same item and the same storage, as from two donors, are added together if both are
 // shared, or both are reserved for the same pantry.
 pub fn read_stock(text: Str) -> Stock {
-  columns: [Str] = ["item", "cases", "chilled"]
-  headings = sheet.read_headings(text, dittos: :refuse)
-
-  // If another column is missing, that's the mistake to report, as this may be the wrong file.
-  if columns.all(column => headings.has(column)) {
-    headings.check_for_slip("reserved_for", stem: "reserv")
-  }
-
+  var file = sheet.open(text, author: :person)
   var chilled = Map<Text, Lot>(), dry = Map<Text, Lot>(), total = 0
   var reserved = Map<(Text, Item), Gift>()
-  sheet.for_each_row(text, columns, optional: ["reserved_for"], dittos: :refuse, row => {
-    item = read_name(row, "item")
+  file.for_each_row(["item", "cases", "chilled"], reserved_for, row => {
+    item = sheet.name(row, "item")
     cases = sheet.count(row, "cases")
     total += cases
     if total > sheet.largest {
@@ -29,7 +25,7 @@ pub fn read_stock(text: Str) -> Stock {
     }
 
     storage: Storage = if is_chilled(row) { :chilled } else { :dry }
-    pantry = Name(sheet.cell(row, "reserved_for"))
+    pantry = Name(sheet.cell(row, reserved_for.column))
     if pantry.key.is_empty() {
       edit lots = if storage is :chilled { chilled } else { dry }
       edit lot = lots.get_or_insert(item.key, Lot { item, cases: 0 })
@@ -67,23 +63,6 @@ fn bad_gift(gift: Gift, reason: Str) -> Mistake {
   }
 }
 
-// Read this before the row's other cells, which a totals row or a dittoed one may leave blank.
-fn read_name(row: Row, column: Str) -> Name {
-  name = sheet.name(row, column)
-
-  // A key has no invisible characters, and its apostrophes are all straight.
-  if name.key.chars.all(character => character is '"' | '“' | '”' | '\'' | '\u{3003}' | ' ') {
-    fail sheet.ditto_mark(row.line)
-  }
-
-  if name.key.trim_suffix(":").trim_end() is "total" | "totals" | "subtotal" | "grand total" {
-    message = "\"{name.text}\" looks like a totals row; delete the row or rename it"
-    fail Mistake { line: row.line, message }
-  }
-
-  name
-}
-
 // A blank is refused, since guessing "no" could send milk to a pantry with no refrigerator.
 fn is_chilled(row: Row) -> Bool {
   match sheet.cell(row, "chilled").lower_ascii() {
@@ -96,11 +75,12 @@ fn is_chilled(row: Row) -> Bool {
 pub fn read_pantries(text: Str) -> List<Pantry> {
   claim if succeeds { are_listed_once(result) }
 
+  var file = sheet.open(text, author: :person)
   var pantries = List<Pantry>(), keys = Set<Text>(), total_need = 0
-  sheet.for_each_row(text, ["pantry", "need", "fridge_space"], dittos: :refuse, row => {
+  file.for_each_row(["pantry", "need", "fridge_space"], row => {
     invariant every pantry in pantries { keys.has(pantry.name.key) }
 
-    name = read_name(row, "pantry")
+    name = sheet.name(row, "pantry")
     if not keys.add(name.key) {
       fail Mistake { line: row.line, message: "{name.text} is listed twice" }
     }

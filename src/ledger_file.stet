@@ -20,11 +20,11 @@ const largest_sum = 9 * sheet.largest
 // refused but added together, since a ledger that an earlier version wrote can have both.
 pub fn read(text: Str) -> Ledger {
   var ledger = Ledger(), spellings = Set<Text>()
-
-  // The program writes this file, and an earlier version could save a name that looks like a ditto.
-  positions = open_columns(edit ledger, sheet.read_headings(text, dittos: :allow))
-  sheet.for_each_row(text, ["pantry", "owed"], optional: [chilled_column], dittos: :allow, row => {
-    (name, owed) = read_entry(row)
+  var file = sheet.open(text, author: :program)
+  positions = open_columns(edit ledger, file.headings)
+  file.for_each_row(["pantry", "owed"], sheet.Optional { column: chilled_column }, row => {
+    name = sheet.name(row, "pantry")
+    owed = read_owed(row)
     if not spellings.add(unicode.name_key(name.text)) {
       fail Mistake { line: row.line, message: "{name.text} is listed twice" }
     }
@@ -82,13 +82,11 @@ fn is_in_range(balance: Millionths) -> Bool {
   -Millionths(sheet.largest) <= balance <= Millionths(sheet.largest)
 }
 
-fn read_entry(row: Row) -> (Name, Int) {
-  // A name that shows nothing is allowed here, since an earlier version could save one.
-  if sheet.cell(row, "pantry").is_empty() { fail sheet.bad_cell(row, "pantry", "a name") }
+fn read_owed(row: Row) -> Int {
   options = csv.RecordOptions { unescape_formulas: true }
   entry = row.decode<Entry>(options) catch _ { fail sheet.bad_cell(row, "owed", expected_balance) }
   if not is_in_range(entry.owed) { fail sheet.bad_cell(row, "owed", expected_balance) }
-  (Name(entry.pantry), entry.owed.units)
+  entry.owed.units
 }
 
 // Reads a chilled balance or an item's, either of which may be left blank.

@@ -2,6 +2,7 @@
 import csv
 import unicode
 import ./names { Name, is_blank, key_of }
+import ./slips
 
 pub data Mistake { line: Int, message: Text }
 
@@ -11,66 +12,53 @@ pub const largest = 1_000_000_000_000
 
 pub type Millionths = Decimal(6)
 
-// `cells` has those of the columns that were asked for, by their headings, and `typed` has them
-// all.
-pub type Row { pub readonly line: Int, cells: Map<Text, Text>, pub readonly typed: [Text] }
+// Who writes a file. Ditto marks and totals rows are refused in a person's file. The program's own
+// may have any name that an earlier version saved, even one that shows nothing.
+pub type Author = person | program
 
-// Reads the row as a record, as a type that's saved must be for Stet to check its layout. The
-// library only decodes under headings that are all different, so it's given just these cells.
-pub fn Row.decode<T: csv.Csv + Owned>(self, options: csv.RecordOptions) -> T {
-  var text = ""
-  csv.add_exact_row(edit text, @cells.keys(), ',')
-  csv.add_exact_row(edit text, @cells.values(), ',')
-  var reader = csv.named_reader(text, ',')
-  if not reader.next() { panic("a row was just written") }
-  reader.decode<T>(options)
+// A file whose headings have been read, and whose rows come next.
+pub type Sheet { reader: csv.Reader, author: Author, pub readonly headings: Headings }
+
+pub fn open(text: Str, author: Author) -> Sheet {
+  var reader = csv.reader(text, ',')
+  has_headings = next_filled_row(edit reader, author)
+  headings = if has_headings { Headings(reader.row, reader.line) } else { Headings([], 1) }
+  Sheet { reader, author, headings }
 }
 
-// Whether to refuse a cell that looks like a ditto mark, or to read it as any other.
-pub type Dittos = refuse | allow
+// A column that a file may lack, in which case its cells are blank. A heading that begins with
+// `stem` is then refused, as a likely slip for it.
+pub data Optional { column: Str, stem: Str? = none }
 
 // Passes on each row below the headings that isn't blank. Headings may be in any order and any
-// case, with spaces for underscores, and columns that aren't asked for are ignored. If an
-// `optional` column isn't there, its cells are blank.
-pub fn for_each_row(
-  text: Str,
+// case, with spaces for underscores, and columns that aren't asked for are ignored.
+pub fn Sheet.for_each_row(
+  edit self,
   columns: [Str],
-  optional: [Str] = [],
-  dittos: Dittos,
+  optional: Optional? = none,
   handle: fn(Row) fails Mistake,
 ) {
-  var reader = csv.reader(text, ',')
-  headings = next_headings(edit reader, dittos)
-  positions = headings.positions_of(columns, optional)
-  while next_filled_row(edit reader, dittos) {
+  positions = @headings.positions_of(columns, optional)
+  while next_filled_row(edit @reader, @author) {
     // An unquoted comma, as in 1,200, would move the later cells under the wrong headings.
-    if reader.row.size != headings.keys.size {
-      fail Mistake { line: reader.line, message: "{csv.ErrorKind.wrong_cell_count.message()}" }
+    if @reader.row.size != @headings.keys.size {
+      fail Mistake { line: @reader.line, message: "{csv.ErrorKind.wrong_cell_count.message()}" }
     }
 
     var cells = Map<Text, Text>()
-    for column in optional { cells[column] = "" }
-    for column, at in positions { cells[column] = unicode.trim(reader.row[at]) }
-    handle(Row { line: reader.line, cells, typed: reader.row })
+    for column, position in positions {
+      cells[column] = if position is some(at) { unicode.trim(@reader.row[at]) } else { "" }
+    }
+
+    handle(Row { line: @reader.line, author: @author, cells, typed: @reader.row })
   }
 }
 
-// Reads just the headings, for a file whose columns aren't all known in advance.
-pub fn read_headings(text: Str, dittos: Dittos) -> Headings {
-  var reader = csv.reader(text, ',')
-  next_headings(edit reader, dittos)
-}
-
-fn next_headings(edit reader: csv.Reader, dittos: Dittos) -> Headings {
-  has_headings = next_filled_row(edit reader, dittos)
-  if has_headings { Headings(reader.row, reader.line) } else { Headings([], 1) }
-}
-
 // Moves to the next row that isn't blank, and returns false if there's none.
-fn next_filled_row(edit reader: csv.Reader, dittos: Dittos) -> Bool {
+fn next_filled_row(edit reader: csv.Reader, author: Author) -> Bool {
   {
     while reader.next() {
-      if dittos is :refuse and reader.row.any(each => looks_like_ditto(each)) {
+      if author is :person and reader.row.any(each => slips.is_opened_by_ditto(each)) {
         fail ditto_mark(reader.line)
       }
 
@@ -83,17 +71,13 @@ fn next_filled_row(edit reader: csv.Reader, dittos: Dittos) -> Bool {
   false
 }
 
-pub fn ditto_mark(line: Int) -> Mistake {
+fn ditto_mark(line: Int) -> Mistake {
   Mistake { line, message: "this looks like a ditto mark (\"); type the value in its place" }
 }
 
-const line_breaks = ascii_set("\r\n")
-const cell_ends = ascii_set(",\r\n")
-
-// To CSV, a ditto mark opens a quoted cell, which takes in everything up to the next one. So its
-// text begins with the comma or the line break that was meant to end the mark's own cell.
-fn looks_like_ditto(text: Str) -> Bool {
-  text.bytes.find_in(line_breaks) is not none and is_blank(text.split_in(cell_ends)[0])
+fn totals_row(line: Int, label: Name) -> Mistake {
+  message = "\"{label.text}\" looks like a totals row; delete the row or rename it"
+  Mistake { line, message }
 }
 
 pub type Headings { pub readonly typed: List<Text>, keys: List<Text>, line: Int }
@@ -102,33 +86,66 @@ fn Headings.new(cells: [Text], line: Int) -> Headings {
   Headings { typed: cells, keys: cells.map(heading => key_of(heading).replace(" ", "_")), line }
 }
 
-fn Headings.positions_of(self, columns: [Str], optional: [Str]) -> Map<Text, Int> {
-  var positions = Map<Text, Int>()
-  for column in columns + optional {
-    positions[column] = @keys.find_where(key => key == column) else {
-      if optional.has(column) { continue }
+pub fn Headings.find(self, column: Str) -> Int? { @keys.find_where(key => key == column) }
+
+// Returns where each column is, which is none for an optional one that isn't there.
+fn Headings.positions_of(self, columns: [Str], optional: Optional?) -> Map<Text, Int?> {
+  // A missing column comes before a slip, as this may be the wrong file.
+  for i, column in columns {
+    if @find(column) is none {
+      @check_not_repeated(columns[..i])
       message = "there's no column called {column}; expected the headings {columns.join(",")}"
       fail Mistake { line: @line, message }
     }
-
-    if @keys.count(key => key == column) > 1 { fail @repeated(column) }
   }
 
-  positions
+  var wanted = copy columns
+  if optional is some(extra) {
+    @check_for_slip(extra)
+    wanted.push(extra.column)
+  }
+
+  @check_not_repeated(wanted)
+  Map.of(wanted, column => ("{column}", @find(column)))
 }
 
-pub fn Headings.has(self, column: Str) -> Bool { @keys.any(key => key == column) }
-
-// Refuses a heading that begins with `stem`, and so may be a slip for a column that's missing.
-pub fn Headings.check_for_slip(self, column: Str, stem: Str) {
-  if @has(column) { return }
+fn Headings.check_for_slip(self, optional: Optional) {
+  column = optional.column
+  if @find(column) is not none { return }
+  stem = optional.stem else return
   at = @keys.find_where(key => key.starts_with(stem)) else return
   message = "the heading \"{@typed[at]}\" looks like {column}; call it {column} or rename it"
   fail Mistake { line: @line, message }
 }
 
+fn Headings.check_not_repeated(self, columns: [Str]) {
+  for column in columns {
+    if @keys.count(key => key == column) > 1 { fail @repeated(column) }
+  }
+}
+
 pub fn Headings.repeated(self, column: Str) -> Mistake {
   Mistake { line: @line, message: "there's more than one column called {column}" }
+}
+
+// `cells` has those of the columns that were asked for, by their headings, and `typed` has them
+// all.
+pub type Row {
+  pub readonly line: Int,
+  author: Author,
+  cells: Map<Text, Text>,
+  pub readonly typed: [Text],
+}
+
+// Reads the row as a record, as a type that's saved must be for Stet to check its layout. The
+// library only decodes under headings that are all different, so it's given just these cells.
+pub fn Row.decode<T: csv.Csv + Owned>(self, options: csv.RecordOptions) -> T {
+  var text = ""
+  csv.add_exact_row(edit text, @cells.keys(), ',')
+  csv.add_exact_row(edit text, @cells.values(), ',')
+  var reader = csv.named_reader(text, ',')
+  if not reader.next() { panic("a row was just written") }
+  reader.decode<T>(options)
 }
 
 pub fn cell(row: Row, column: Str) -> Text {
@@ -144,10 +161,22 @@ pub fn bad_value(row: Row, column: Str, found: Str, expected: Str) -> Mistake {
   Mistake { line: row.line, message: "{column} must be {expected}, not {shown}" }
 }
 
+// Read this before the row's other cells, which a totals row or a dittoed one may leave blank.
 pub fn name(row: Row, column: Str) -> Name {
   typed = cell(row, column)
-  if is_blank(typed) { fail bad_cell(row, column, "a name") }
-  Name(typed)
+  match row.author {
+    :person => {
+      found = Name(typed)
+      if found.key.is_empty() { fail bad_cell(row, column, "a name") }
+      if slips.is_only_ditto_marks(found) { fail ditto_mark(row.line) }
+      if slips.is_totals_label(found) { fail totals_row(row.line, found) }
+      found
+    }
+    :program => {
+      if typed.is_empty() { fail bad_cell(row, column, "a name") }
+      Name(csv.unescape_formula(typed))
+    }
+  }
 }
 
 pub fn count(row: Row, column: Str) -> Size {
