@@ -1,119 +1,125 @@
-// The ledger as a CSV file, which a person can read and correct.
+// The ledger as a CSV file, which a person can read and correct. It has a row for each pantry, and
+// a column for each balance: owed, then owed_chilled, then those of items, such as "dry: Rice".
+//
+// Every balance is a number within a trillion of 0, with at most 6 decimal places. But `owed` is
+// read by `read_overall` and the rest by `read_optional`, and they differ in what they accept:
+//
+//                                           owed      the others
+//   0.25, -.5, 1E-06                        accepted  accepted
+//   1e3, 0.00E+00 (no - in the exponent)    refused   accepted
+//   a blank cell                            refused   0
 import csv
 import unicode
-import ./ledger { Item, Ledger, Storage }
+import ./ledger { Balance, Ledger, Storage }
 import ./names { Name, is_blank, key_of }
 import ./sheet { Headings, Millionths, Mistake, Row }
 
-// The columns that every ledger has. After them, there may be one for the chilled balance, and one
-// for each item.
+// The columns that every ledger has.
 data Entry { pantry: Text, owed: Millionths }
 
 Entry is csv.Csv { is_saved = true }
 
 const chilled_column = "owed_chilled"
 
-// The most cases that rows may add up to. A balance in millionths overflows soon after.
-const largest_sum = 9 * sheet.largest
+fn heading(ledger: Ledger, balance: Balance) -> Text {
+  match balance {
+    :overall => "owed"
+    :chilled => chilled_column
+    :item(item) => "{item.storage.name}: {ledger.columns[item].name}"
+  }
+}
 
 // Rows whose names differ only in their inner spaces, invisible characters or apostrophes aren't
 // refused but added together, since a ledger that an earlier version wrote can have both.
 pub fn read(text: Str) -> Ledger {
   var ledger = Ledger(), spellings = Set<Text>()
   var file = sheet.open(text, author: :program)
-  positions = open_columns(edit ledger, file.headings)
+  positions = open_optional_columns(edit ledger, file.headings)
   file.for_each_row(["pantry", "owed"], sheet.Optional { column: chilled_column }, row => {
     name = sheet.name(row, "pantry")
-    owed = read_owed(row)
+    owed = read_overall(row) else fail sheet.bad_cell(row, "owed", expected_balance)
     if not spellings.add(unicode.name_key(name.text)) {
       fail Mistake { line: row.line, message: "{name.text} is listed twice" }
     }
 
-    holder = if can_add(ledger.owed(name.key), owed) { name } else { name.set_apart() }
+    holder = holder_of(ledger, :overall, name, owed)
     ledger.open_account(holder)
     ledger.credit(:overall, holder, owed)
 
     // The other balances are set apart alone, so that they have no say in the pantry's overall one.
-    chilled = read_balance(sheet.cell(row, chilled_column))
-      else fail sheet.bad_cell(row, chilled_column, expected_balance)
-    chilled_fits = can_add(ledger.owed_chilled(holder.key), chilled)
-    ledger.credit(:chilled, if chilled_fits { holder } else { name.set_apart() }, chilled)
-    for item, at in positions {
-      balance = read_balance(row.typed[at]) else {
-        column = heading(item, ledger.columns[item].name)
-        fail sheet.bad_value(row, column, unicode.trim(row.typed[at]), expected_balance)
+    for balance, at in positions {
+      cell = unicode.trim(row.typed[at])
+      amount = read_optional(cell)
+        else fail sheet.bad_value(row, heading(ledger, balance), cell, expected_balance)
+      if amount != 0 {
+        ledger.credit(balance, holder_of(ledger, balance, holder, amount), amount)
       }
-
-      fits = can_add(ledger.owed_of(item, holder.key), balance)
-      ledger.credit(:item(item), if fits { holder } else { name.set_apart() }, balance)
     }
   })
 
   ledger
 }
 
-fn can_add(sum: Int, balance: Int) -> Bool {
-  (i128(sum) + balance).abs() <= Millionths(largest_sum).units
-}
-
-fn heading(item: Item, name: Str) -> Text { "{item.storage.name}: {name}" }
-
-// Opens a column for each heading such as "dry: Rice", and returns where each one is in a row.
-fn open_columns(edit ledger: Ledger, headings: Headings) -> Map<Item, Int> {
-  var positions = Map<Item, Int>()
+// Returns where each balance but the overall one is in a row, and gives the ledger a column for
+// each heading that's an item's.
+fn open_optional_columns(edit ledger: Ledger, headings: Headings) -> Map<Balance, Int> {
+  var positions = Map<Balance, Int>()
+  if headings.find(chilled_column) is some(at) { positions[:chilled] = at }
   for at, typed in headings.typed {
     unescaped = csv.unescape_formula(typed)
     (before, some(after)) = unescaped.cut(':') else continue
     storage = Storage.from_name(key_of(before)) else continue
     if is_blank(after) { continue }
 
-    name = Name(after)
-    item = ledger.open_column(storage, name)
-    if positions.has(item) { fail headings.repeated(heading(item, name.text)) }
-    positions[item] = at
+    balance = Balance.item(ledger.open_column(storage, Name(after)))
+    if positions.has(balance) { fail headings.repeated(heading(ledger, balance)) }
+    positions[balance] = at
   }
 
   positions
 }
 
+// The most cases that rows may add up to. A balance in millionths overflows soon after.
+const largest_sum = 9 * sheet.largest
+
+// Says whose balance an amount joins. If the pantry's own would be too large, it's kept apart.
+fn holder_of(ledger: Ledger, balance: Balance, name: Name, amount: Int) -> Name {
+  sum = i128(ledger.amount(balance, name.key)) + amount
+  if sum.abs() <= Millionths(largest_sum).units { name } else { name.set_apart() }
+}
+
 const expected_balance = "a number of cases within a trillion of 0, with at most 6 decimal places"
 
-fn is_in_range(balance: Millionths) -> Bool {
-  -Millionths(sheet.largest) <= balance <= Millionths(sheet.largest)
+// This goes through Entry so that Stet checks the saved layout.
+fn read_overall(row: Row) -> Int? {
+  entry = row.decode<Entry>(csv.RecordOptions { unescape_formulas: true }) catch _ { return none }
+  within_range(entry.owed)
 }
 
-fn read_owed(row: Row) -> Int {
-  options = csv.RecordOptions { unescape_formulas: true }
-  entry = row.decode<Entry>(options) catch _ { fail sheet.bad_cell(row, "owed", expected_balance) }
-  if not is_in_range(entry.owed) { fail sheet.bad_cell(row, "owed", expected_balance) }
-  entry.owed.units
-}
-
-// Reads a chilled balance or an item's, either of which may be left blank.
-fn read_balance(typed: Str) -> Int? {
-  balance = Millionths.read(csv.unescape_formula(unicode.trim(typed)).trim()) else {
-    return if is_blank(typed) { 0 } else { none }
+fn read_optional(cell: Str) -> Int? {
+  number = Millionths.read(csv.unescape_formula(cell).trim()) else {
+    return if is_blank(cell) { 0 } else { none }
   }
 
-  if is_in_range(balance) { balance.units } else { none }
+  within_range(number)
+}
+
+fn within_range(number: Millionths) -> Int? {
+  most = Millionths(sheet.largest)
+  if -most <= number <= most { number.units } else { none }
 }
 
 pub fn write(ledger: Ledger) -> Text {
-  items =
-    ledger.columns.keys().filter(item => ledger.columns[item].owed.any((_, owed) => owed != 0))
-  has_chilled = ledger.accounts.any((_, account) => account.owed_chilled != 0)
-  var headings = csv.column_names<Entry>()
-  if has_chilled { headings.push(chilled_column) }
-  headings += items.map(item => heading(item, ledger.columns[item].name))
+  balances = balances_to_save(ledger)
+  var headings: List<Text> = ["pantry"]
+  headings += balances.map(balance => heading(ledger, balance))
   no_nulls = List.filled(headings.size, false)
   var writer = csv.Writer.for_people(',', line_ending: :lf)
   writer.write_row(headings)
   for key, account in ledger.accounts {
     var cells: List<Text> = [account.pantry], formats: List<csv.ColumnFormat> = [:words]
-    var balances: List<Int> = [account.owed]
-    if has_chilled { balances.push(account.owed_chilled) }
-    for balance in balances + items.map(item => ledger.owed_of(item, key)) {
-      number = Millionths.units(balance).text()
+    for balance in balances {
+      number = Millionths.units(ledger.amount(balance, key)).text()
       formats.push(csv.ColumnFormat.of_exact_number(number))
       cells.push(number)
     }
@@ -125,4 +131,15 @@ pub fn write(ledger: Ledger) -> Text {
   // Excel needs the byte-order mark to read anything but ASCII as UTF-8.
   text = writer.take_text()
   if text.is_ascii() { text } else { "\u{feff}{text}" }
+}
+
+// The overall balance, and each other one that isn't 0 for every pantry.
+fn balances_to_save(ledger: Ledger) -> List<Balance> {
+  var balances: List<Balance> = [:overall]
+  if ledger.accounts.any((_, account) => account.owed_chilled != 0) { balances.push(:chilled) }
+  for item, column in ledger.columns {
+    if column.owed.any((_, owed) => owed != 0) { balances.push(:item(item)) }
+  }
+
+  balances
 }

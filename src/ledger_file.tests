@@ -1,3 +1,5 @@
+import ./ledger { Item }
+
 fn ledger_of(balances: [(Text, Int)]) -> Ledger {
   var ledger = Ledger()
   for (pantry, owed) in balances {
