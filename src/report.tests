@@ -1,7 +1,5 @@
-import ./gifts { Gift }
 import ./inputs
 import ./ledger_file
-import ./names { Name }
 
 fn report_of(
   case_rows: Str,
