@@ -67,9 +67,9 @@ pub fn Ledger.open_column(edit self, storage: Storage, name: Name) -> Item {
   item
 }
 
-// Adds to one of a pantry's balances, and opens its account if it needs one to hold that.
+// Adds to one of a pantry's balances, and opens its account if it needs one to hold that. An item's
+// column has to be open already.
 pub fn Ledger.credit(edit self, balance: Balance, name: Name, millionths: Int) {
-  require if balance is :item(item) { @columns.has(item) }
   claim every key: Text {
     @owed(key)
       == (old self).owed(key) + if balance is :overall and key == name.key { millionths } else { 0 }

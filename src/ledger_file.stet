@@ -42,7 +42,7 @@ pub fn read(text: Str) -> Ledger {
       fail Mistake { line: row.line, message: "{name.text} is listed twice" }
     }
 
-    holder = holder_of(ledger, :overall, name, owed)
+    holder = overflow_name(ledger, :overall, name, owed) else name
     ledger.open_account(holder)
     ledger.credit(:overall, holder, owed)
 
@@ -51,8 +51,10 @@ pub fn read(text: Str) -> Ledger {
       cell = unicode.trim(row.typed[at])
       amount = read_optional(cell)
         else fail sheet.bad_value(row, heading(ledger, balance), cell, expected_balance)
-      if amount != 0 {
-        ledger.credit(balance, holder_of(ledger, balance, holder, amount), amount)
+      if amount == 0 { continue }
+      match overflow_name(ledger, balance, holder, amount) {
+        none => ledger.credit(balance, holder, amount)
+        some(apart) => ledger.credit(balance, apart, amount)
       }
     }
   })
@@ -82,10 +84,10 @@ fn open_optional_columns(edit ledger: Ledger, headings: Headings) -> Map<Balance
 // The most cases that rows may add up to. A balance in millionths overflows soon after.
 const largest_sum = 9 * sheet.largest
 
-// Says whose balance an amount joins. If the pantry's own would be too large, it's kept apart.
-fn holder_of(ledger: Ledger, balance: Balance, name: Name, amount: Int) -> Name {
+// If an amount would make a pantry's balance too large, returns the name to keep it under instead.
+fn overflow_name(ledger: Ledger, balance: Balance, name: Name, amount: Int) -> Name? {
   sum = i128(ledger.amount(balance, name.key)) + amount
-  if sum.abs() <= Millionths(largest_sum).units { name } else { name.set_apart() }
+  if sum.abs() <= Millionths(largest_sum).units { none } else { name.set_apart() }
 }
 
 const expected_balance = "a number of cases within a trillion of 0, with at most 6 decimal places"
@@ -118,8 +120,10 @@ pub fn write(ledger: Ledger) -> Text {
   writer.write_row(headings)
   for key, account in ledger.accounts {
     var cells: List<Text> = [account.pantry], formats: List<csv.ColumnFormat> = [:words]
-    for balance in balances {
-      number = Millionths.units(ledger.amount(balance, key)).text()
+
+    // In a wide ledger, it's quicker to look up all of a row's amounts before formatting any.
+    for amount in balances.map(balance => ledger.amount(balance, key)) {
+      number = Millionths.units(amount).text()
       formats.push(csv.ColumnFormat.of_exact_number(number))
       cells.push(number)
     }
