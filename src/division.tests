@@ -52,7 +52,7 @@ test "a taker whose share is a hundredth of a case gets one in every hundred wee
 
 type Small = Int where 0 <= it <= 30
 
-// With n takers, this way of rounding is known to keep everyone within (n - 1) / 2 cases.
+// With n takers, everyone stays within (n - 1) / 2 cases. history.stet proves that of whole weeks.
 test "nobody falls far behind, however the weeks differ" (
   weeks: List<(Small, [(Small, Small); 4])>,
 ) {

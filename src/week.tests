@@ -1,3 +1,9 @@
+// The helpers come first, and then the tests by subject. Those of overall balances over many weeks
+// are in history.tests.
+
+type Few = Int where 0 <= it <= 5
+type Small = Int where 0 <= it <= 30
+
 fn pantry(name: Str, need: Int, fridge_space: Int) -> Pantry {
   Pantry { name: Name(name), need, fridge_space }
 }
@@ -8,6 +14,51 @@ fn stock_of(chilled: Int, dry: Int) -> Stock {
     dry: [Lot { item: Name("Rice"), cases: dry }],
   }
 }
+
+fn lots_of(lots: [(Text, Size)]) -> List<Lot> {
+  lots.map(((item, cases)) => Lot { item: Name(item), cases })
+}
+
+fn milk_for(name: Str, cases: Size) -> Gift {
+  Gift { item: Name("Milk"), storage: :chilled, cases, pantry: Name(name), line: 2 }
+}
+
+fn ledger_owing(balances: [(Text, Int)]) -> Ledger {
+  var ledger = Ledger()
+  for (name, owed) in balances {
+    ledger.open_account(Name(name))
+    ledger.credit(:overall, Name(name), owed)
+  }
+
+  ledger
+}
+
+// Plans weeks in a row from an empty ledger. `week_of` gets each one's number, from 0, and the
+// ledger that it starts with.
+fn run_weeks(count: Int, week_of: fn(Int, Ledger) -> Week) -> List<Plan> {
+  var ledger = Ledger(), plans = List<Plan>()
+  for number in 0..count {
+    week = week_of(number, ledger)
+    planned = plan(week.stock, week.pantries, ledger)
+    ledger = planned.next_ledger
+    plans.push(planned)
+  }
+
+  plans
+}
+
+fn repeat_week(count: Int, stock: Stock, pantries: [Pantry]) -> List<Plan> {
+  run_weeks(count, (_, _) => Week { stock, pantries })
+}
+
+// How many cases of the first chilled lot, or of the first dry one, pantry j is sent in all.
+fn chilled_sent(plans: [Plan], j: Int) -> Int {
+  plans.sum(week => week.chilled.placements[0].sent[j])
+}
+
+fn dry_sent(plans: [Plan], j: Int) -> Int { plans.sum(week => week.dry.placements[0].sent[j]) }
+
+// Shares and refrigerator space
 
 test "chilled cases that a pantry can't keep go elsewhere, and earn it nothing" {
   week = plan(stock_of(10, 10), [pantry("a", 1, 2), pantry("b", 1, 20)], Ledger())
@@ -23,6 +74,13 @@ test "what a full refrigerator can't take is shared by need, and so are the dry 
   expect week.dry.placements[0].sent == [8, 6, 2, 0]
 }
 
+test "with no pantries, everything is unplaced" {
+  week = plan(stock_of(2, 3), [], Ledger())
+  expect week.chilled.placements[0].unplaced == 2 and week.dry.placements[0].unplaced == 3
+}
+
+// Rounding
+
 test "whoever loses the chilled leftover wins the dry one" {
   week = plan(stock_of(1, 1), [pantry("a", 1, 9), pantry("b", 1, 9)], Ledger())
   expect week.chilled.placements[0].sent == [1, 0]
@@ -30,9 +88,7 @@ test "whoever loses the chilled leftover wins the dry one" {
 }
 
 test "a tie goes to the pantry listed first this week, whatever its name, need or ledger row" {
-  var ledger = Ledger()
-  ledger.credit(:overall, Name("a"), -250_000)
-  ledger.credit(:overall, Name("b"), 250_000)
+  ledger = ledger_owing([("a", -250_000), ("b", 250_000)])
   pantries = [pantry("a", 3, 9), pantry("b", 1, 9)]
   listed = if each(false, true) { pantries.reversed() } else { copy pantries[..] }
   expect plan(stock_of(1, 0), listed, ledger).chilled.placements[0].sent == [1, 0]
@@ -40,8 +96,7 @@ test "a tie goes to the pantry listed first this week, whatever its name, need o
 }
 
 test "a millionth of a case in the ledger breaks a tie" {
-  var ledger = Ledger()
-  ledger.credit(:overall, Name("b"), 1)
+  ledger = ledger_owing([("b", 1)])
   pantries = [pantry("a", 1, 9), pantry("b", 1, 9)]
   expect plan(stock_of(1, 0), pantries, ledger).chilled.placements[0].sent == [0, 1]
   expect plan(stock_of(0, 1), pantries, ledger).dry.placements[0].sent == [0, 1]
@@ -55,17 +110,53 @@ test "a pantry that misses a week is still owed when it comes back" {
   expect plan(stock_of(1, 0), both, second.next_ledger).chilled.placements[0].sent == [0, 1]
 }
 
-test "a tiny pantry gets its turn, even beside a large one with no refrigerator" {
-  pantries = [pantry("large", 600, 0), pantry("middle", 390, 50), pantry("tiny", 10, 0)]
-  var ledger = Ledger(), received = 0
-  for _ in 0..100 {
-    week = plan(stock_of(30, 7), pantries, ledger)
-    received += week.dry.placements[0].sent[2]
-    ledger = week.next_ledger
+// Trading
+
+test "a tiny pantry gets its milk as well as its rice" {
+  plans = repeat_week(52, stock_of(10, 10), [pantry("oak", 95, 30), pantry("tiny", 5, 5)])
+  expect (chilled_sent(plans, 1), dry_sent(plans, 1)) == (26, 26)
+}
+
+test "two pantries that come every week each stay within two cases of their shares of each kind" (
+  chilled: Small,
+  dry: Small,
+  needs: [Small; 2],
+) {
+  pantries = List.filled_by(2, j => pantry("{j}", needs[j] + 1, chilled))
+  all_need = pantries.sum(listed => listed.need)
+  plans = repeat_week(52, stock_of(chilled, dry), pantries)
+  for weeks in 1..=52 {
+    (milk, rice) = (chilled_sent(plans[..weeks], 0), dry_sent(plans[..weeks], 0))
+    expect (milk * all_need - weeks * chilled * pantries[0].need).abs() < 2 * all_need
+    expect (rice * all_need - weeks * dry * pantries[0].need).abs() < 2 * all_need
+  }
+}
+
+test "trading never changes a pantry's total or its overall balance, or overfills a refrigerator" (
+  chilled: Small,
+  dry: Small,
+  drawn: [(Few, Small, Few, i32, i32); 4],
+) {
+  var stock = stock_of(chilled, dry), pantries = List<Pantry>()
+  plain = ledger_owing(List.filled_by(4, j => ("{j}", Int(drawn[j].3))))
+  var full = copy plain
+  for j, (need, space, given, _, owed_chilled) in drawn {
+    pantries.push(pantry("{j}", need + 1, space))
+    stock.gifts.push(milk_for("{j}", given))
+    full.credit(:chilled, Name("{j}"), owed_chilled)
   }
 
-  expect received == 7
+  (first, second) = (plan(stock, pantries, plain), plan(stock, pantries, full))
+  for j, listed in pantries {
+    milk = second.chilled.placements[0].sent[j]
+    expect milk + second.dry.placements[0].sent[j]
+      == first.chilled.placements[0].sent[j] + first.dry.placements[0].sent[j]
+    expect second.next_ledger.owed("{j}") == first.next_ledger.owed("{j}")
+    expect milk + second.deliveries[j].sent <= listed.fridge_space
+  }
 }
+
+// Items
 
 test "each pantry, and the unplaced list, has some of every item" {
   lots: List<Lot> = [Lot { item: Name("Milk"), cases: 12 }, Lot { item: Name("Juice"), cases: 6 }]
@@ -78,103 +169,10 @@ test "each pantry, and the unplaced list, has some of every item" {
   expect week.dry.placements.map(lot => lot.sent + [lot.unplaced]) == [[4, 2, 0], [8, 4, 0]]
 }
 
-test "with no pantries, everything is unplaced" {
-  week = plan(stock_of(2, 3), [], Ledger())
-  expect week.chilled.placements[0].unplaced == 2 and week.dry.placements[0].unplaced == 3
-}
-
-test "a tiny pantry that joins late and misses weeks gets its turn, as others come and go" {
-  var ledger = Ledger(), visits = 0, received = 0
-  for number in 0..630 {
-    // The others always need 99 between them, so the tiny pantry's share is 0.05 of a case.
-    var pantries: List<Pantry> = [pantry("regular", 62, 9), pantry("visitor {number % 7}", 37, 9)]
-    is_here = number >= 30 and number % 3 == 0
-    if is_here { pantries.push(pantry("tiny", 1, 0)) }
-    week = plan(stock_of(3, 5), pantries, ledger)
-    ledger = week.next_ledger
-    if is_here {
-      visits += 1
-      received += week.dry.placements[0].sent[2]
-    }
-
-    expect ledger.owed("tiny") == visits * 50_000 - received * one_case
-    expect ledger.owed("tiny").abs() < one_case
-  }
-
-  expect visits == 200 and received == 10
-}
-
-test "newcomers who never come back don't keep a tiny pantry from its turn" {
-  var ledger = Ledger(), turns = List<Int>()
-  for number in 1..=60 {
-    week = plan(stock_of(0, 1), [pantry("new {number}", 19, 0), pantry("tiny", 1, 0)], ledger)
-    ledger = week.next_ledger
-    if week.dry.placements[0].sent[1] == 1 { turns.push(number) }
-  }
-
-  expect turns == [20, 40, 60]
-}
-
-// Two pantries come each week, with needs that make them tie, which leaves them a whole case apart.
-test "the worst weeks take five pantries almost to the proved limit of two cases" {
-  var ledger = Ledger()
-  for number in 0..200 {
-    (first, second) = ("{number % 4}", "{number % 4 + 1}")
-    gap = ledger.owed(second) - ledger.owed(first)
-    pantries = [pantry(first, one_case + gap, 0), pantry(second, one_case - gap, 0)]
-    ledger = plan(stock_of(0, 1), pantries, ledger).next_ledger
-  }
-
-  expect 1_999_000 < ledger.owed("4") <= 2 * one_case
-  expect 1_999_000 < -ledger.owed("0") <= 2 * one_case
-}
-
-type Who = oak | elm | ash | fir | yew
-type Small = Int where 0 <= it <= 30
-data Visit { who: Who, need: Small, fridge_space: Small }
-
-test "balances add up to 0 and stay small, whoever comes and in whatever order" (
-  weeks: List<(Small, Small, List<Visit>)>,
-) {
-  var ledger = Ledger(), ever_seen = Set<Who>()
-  for (chilled, dry, visits) in weeks {
-    var pantries = List<Pantry>(), here = Set<Who>()
-    for visit in visits {
-      if here.add(visit.who) {
-        pantries.push(pantry(visit.who.name, visit.need, visit.fridge_space))
-      }
-    }
-
-    ever_seen.add_all(here)
-    ledger = plan(stock_of(chilled, dry), pantries, ledger).next_ledger
-    owed = ledger.accounts.values().map(account => account.owed)
-    expect owed.size == ever_seen.size and owed.sum() == 0
-    expect owed.all(balance => 2 * balance.abs() <= (ever_seen.size - 1) * one_case)
-  }
-}
-
-test "a run of weeks passes each ledger on" {
-  both = Week { stock: stock_of(0, 1), pantries: [pantry("a", 1, 0), pantry("b", 1, 0)] }
-  alone = Week { stock: stock_of(0, 1), pantries: [pantry("a", 1, 0)] }
-  plans = plan_weeks([both, alone, both], ["a", "b"])
-  expect plans.map(week => week.dry.placements[0].sent) == [[1, 0], [1], [0, 1]]
-}
-
-fn lots_of(lots: [(Text, Size)]) -> List<Lot> {
-  lots.map(((item, cases)) => Lot { item: Name(item), cases })
-}
-
 test "a small pantry and a large one each get their part of a scarce item over a year" {
   stock = Stock { chilled: [], dry: lots_of([("Diapers", 1), ("Rice", 29)]) }
-  pantries = [pantry("small", 9, 0), pantry("large", 261, 0)]
-  var ledger = Ledger(), diapers = 0
-  for _ in 0..60 {
-    week = plan(stock, pantries, ledger)
-    diapers += week.dry.placements[0].sent[0]
-    ledger = week.next_ledger
-  }
-
-  expect diapers == 2
+  plans = repeat_week(60, stock, [pantry("small", 9, 0), pantry("large", 261, 0)])
+  expect dry_sent(plans, 0) == 2
 }
 
 test "an item's balance waits for the pantry and the item, and is only for that storage" {
@@ -193,8 +191,7 @@ test "item balances never change a pantry's cases or its overall balance" (
 ) {
   lots = lots_of(List.filled_by(3, i => ("item {i}", cases[i])))
   pantries = List.filled_by(3, j => pantry("{j}", drawn[j].0, drawn[j].1))
-  var plain = Ledger()
-  for j, listed in pantries { plain.credit(:overall, listed.name, drawn[j].2) }
+  plain = ledger_owing(List.filled_by(3, j => ("{j}", Int(drawn[j].2))))
 
   var full = copy plain
   for i in 0..6 {
@@ -209,9 +206,7 @@ test "item balances never change a pantry's cases or its overall balance" (
   expect first.next_ledger.accounts == second.next_ledger.accounts
 }
 
-fn milk_for(name: Str, cases: Size) -> Gift {
-  Gift { item: Name("Milk"), storage: :chilled, cases, pantry: Name(name), line: 2 }
-}
+// Gifts
 
 test "a share gives way to a chilled gift if there isn't room for both, and earns nothing" {
   stock = Stock { ..stock_of(6, 0), gifts: [milk_for("b", 2)] }
@@ -233,8 +228,6 @@ test "a leftover that a gift leaves no room for goes to another pantry" {
   expect week.deliveries[0].sent == 1 and week.chilled.placements[0].sent == [0, 1]
 }
 
-type Few = Int where 0 <= it <= 5
-
 test "gifts never overfill a refrigerator, and change nothing else if they fit" (
   chilled: Small,
   dry: Small,
@@ -242,8 +235,7 @@ test "gifts never overfill a refrigerator, and change nothing else if they fit" 
   given: List<(u8, Storage, Few)>,
 ) {
   pantries = List.filled_by(3, j => pantry("{j}", drawn[j].0 + 1, drawn[j].1))
-  var ledger = Ledger()
-  for j, listed in pantries { ledger.credit(:overall, listed.name, drawn[j].2) }
+  ledger = ledger_owing(List.filled_by(3, j => ("{j}", Int(drawn[j].2))))
 
   shared = stock_of(chilled, dry)
   reserved = given.map(((to, storage, cases)) => Gift { ..milk_for("{to % 3}", cases), storage })
@@ -265,14 +257,8 @@ test "gifts never overfill a refrigerator, and change nothing else if they fit" 
 test "a refrigerator that's full of gifts earns no more rice than none at all" {
   (space, given) = each((0, 0), (1, 1))
   stock = Stock { ..stock_of(1, 1), gifts: [milk_for("elm", given)] }
-  var ledger = Ledger(), rice = 0
-  for _ in 0..52 {
-    week = plan(stock, [pantry("oak", 70, 9), pantry("elm", 30, space)], ledger)
-    rice += week.dry.placements[0].sent[1]
-    ledger = week.next_ledger
-  }
-
-  expect rice == 16
+  plans = repeat_week(52, stock, [pantry("oak", 70, 9), pantry("elm", 30, space)])
+  expect dry_sent(plans, 1) == 16
 }
 
 test "shared cases are divided just as if each refrigerator were smaller by the gifts in it" (
@@ -280,68 +266,14 @@ test "shared cases are divided just as if each refrigerator were smaller by the 
   dry: Small,
   drawn: [(Few, Few, Few, i32); 3],
 ) {
-  var ledger = Ledger(), pantries = List<Pantry>(), smaller = List<Pantry>(), given = List<Gift>()
-  for j, (need, space, cases, owed) in drawn {
+  ledger = ledger_owing(List.filled_by(3, j => ("{j}", Int(drawn[j].3))))
+  var pantries = List<Pantry>(), smaller = List<Pantry>(), given = List<Gift>()
+  for j, (need, space, cases, _) in drawn {
     pantries.push(pantry("{j}", need + 1, space))
     smaller.push(pantry("{j}", need + 1, max(space - cases, 0)))
     given.push(milk_for("{j}", cases))
-    ledger.credit(:overall, Name("{j}"), owed)
   }
 
   week = plan(Stock { ..stock_of(chilled, dry), gifts: given }, pantries, ledger)
   expect Plan { ..week, deliveries: [] } == plan(stock_of(chilled, dry), smaller, ledger)
-}
-
-test "a tiny pantry gets its milk as well as its rice" {
-  var ledger = Ledger(), milk = 0, rice = 0
-  for _ in 0..52 {
-    week = plan(stock_of(10, 10), [pantry("oak", 95, 30), pantry("tiny", 5, 5)], ledger)
-    milk += week.chilled.placements[0].sent[1]
-    rice += week.dry.placements[0].sent[1]
-    ledger = week.next_ledger
-  }
-
-  expect (milk, rice) == (26, 26)
-}
-
-test "two pantries that come every week each stay within two cases of their shares of each kind" (
-  chilled: Small,
-  dry: Small,
-  needs: [Small; 2],
-) {
-  pantries = List.filled_by(2, j => pantry("{j}", needs[j] + 1, chilled))
-  all_need = pantries.sum(listed => listed.need)
-  var ledger = Ledger(), milk = 0, rice = 0
-  for weeks in 1..=52 {
-    week = plan(stock_of(chilled, dry), pantries, ledger)
-    milk += week.chilled.placements[0].sent[0]
-    rice += week.dry.placements[0].sent[0]
-    ledger = week.next_ledger
-    expect (milk * all_need - weeks * chilled * pantries[0].need).abs() < 2 * all_need
-    expect (rice * all_need - weeks * dry * pantries[0].need).abs() < 2 * all_need
-  }
-}
-
-test "trading never changes a pantry's total or its overall balance, or overfills a refrigerator" (
-  chilled: Small,
-  dry: Small,
-  drawn: [(Few, Small, Few, i32, i32); 4],
-) {
-  var stock = stock_of(chilled, dry), pantries = List<Pantry>(), plain = Ledger(), full = Ledger()
-  for j, (need, space, given, owed, owed_chilled) in drawn {
-    pantries.push(pantry("{j}", need + 1, space))
-    stock.gifts.push(milk_for("{j}", given))
-    plain.credit(:overall, Name("{j}"), owed)
-    full.credit(:overall, Name("{j}"), owed)
-    full.credit(:chilled, Name("{j}"), owed_chilled)
-  }
-
-  (first, second) = (plan(stock, pantries, plain), plan(stock, pantries, full))
-  for j, listed in pantries {
-    milk = second.chilled.placements[0].sent[j]
-    expect milk + second.dry.placements[0].sent[j]
-      == first.chilled.placements[0].sent[j] + first.dry.placements[0].sent[j]
-    expect second.next_ledger.owed("{j}") == first.next_ledger.owed("{j}")
-    expect milk + second.deliveries[j].sent <= listed.fridge_space
-  }
 }
