@@ -1,3 +1,7 @@
+import ./typing { Clutter, Spelling }
+
+const with_reserved = "item,cases,chilled,reserved_for"
+
 fn stock_mistake(rows: Str) -> Text {
   _ = read_stock("item,cases,chilled\n{rows}") catch e { return "{e.line}: {e.message}" }
   "none"
@@ -8,6 +12,8 @@ fn pantry_mistake(rows: Str) -> Text {
   "none"
 }
 
+// The cases and the pantries
+
 test "rows for the same item and storage are added together" {
   expect read_stock("item,cases,chilled\nMilk,3,yes\nRice,4,no\nmilk,2,Y\nMilk,1,FALSE\n")
     == Stock {
@@ -16,10 +22,25 @@ test "rows for the same item and storage are added together" {
     }
 }
 
+test "an item's rows are added together across apostrophes, and shown as first typed" {
+  expect read_stock("item,cases,chilled\nCampbell’s,3,no\nCampbell's,4,no\nCampbell‘s,1,no\n").dry
+    == [Lot { item: Name("Campbell’s"), cases: 8 }]
+}
+
 test "a spreadsheet's export is read as it is" {
   text = "\u{feff}Fridge Space,Phone, Pantry ,NEED\r\n 4 ,555,\"Oak, East\",12.5\r\n,,,\r\n\r\n"
   expect read_pantries(text)
     == [Pantry { name: Name("Oak, East"), need: 12_500_000, fridge_space: 4 }]
+}
+
+test "columns that aren't used may share a heading" {
+  text = "pantry,Contact,Phone,Contact,Phone,need,fridge_space\nOak,Ann,555,Bo,556,1,2\n"
+  expect read_pantries(text) == [Pantry { name: Name("Oak"), need: 1_000_000, fridge_space: 2 }]
+}
+
+test "a blank row is skipped, above the headings or with too few commas" {
+  text = each(",,\nitem,cases,chilled\nRice,4,no\n", "item,cases,chilled\nRice,4,no\n \n")
+  expect read_stock(text).dry == [Lot { item: Name("Rice"), cases: 4 }]
 }
 
 test "a missing heading is a mistake, even with no rows" {
@@ -49,22 +70,7 @@ test "mistakes in the pantries" {
     .starts_with("2: need must be a number")
 }
 
-test "columns that aren't used may share a heading" {
-  text = "pantry,Contact,Phone,Contact,Phone,need,fridge_space\nOak,Ann,555,Bo,556,1,2\n"
-  expect read_pantries(text) == [Pantry { name: Name("Oak"), need: 1_000_000, fridge_space: 2 }]
-}
-
-test "a blank row is skipped, above the headings or with too few commas" {
-  text = each(",,\nitem,cases,chilled\nRice,4,no\n", "item,cases,chilled\nRice,4,no\n \n")
-  expect read_stock(text).dry == [Lot { item: Name("Rice"), cases: 4 }]
-}
-
-test "an item's rows are added together across apostrophes, and shown as first typed" {
-  expect read_stock("item,cases,chilled\nCampbell’s,3,no\nCampbell's,4,no\nCampbell‘s,1,no\n").dry
-    == [Lot { item: Name("Campbell’s"), cases: 8 }]
-}
-
-const with_reserved = "item,cases,chilled,reserved_for"
+// Reserved rows
 
 test "a row whose reserved_for shows nothing is shared" {
   expect read_stock("{with_reserved}\nRice,4,no,{each("", " ", "\u{a0}", "\u{200b}")}\n")
@@ -83,16 +89,6 @@ test "the limit on cases counts the reserved ones" {
   ) fails Mistake { line: 3, message: "the cases add up to more than a trillion" }
 }
 
-test "reserved_for can't be repeated, and isn't asked for if it's missing" {
-  expect read_stock("{with_reserved},Reserved For\nRice,1,no,Elm,Oak\n") fails Mistake {
-    line: 1,
-    message: "there's more than one column called reserved_for",
-  }
-
-  message = "there's no column called chilled; expected the headings item,cases,chilled"
-  expect read_stock("item,cases\n") fails Mistake { line: 1, message }
-}
-
 test "the first row that's reserved for no pantry is the one reported" {
   stock =
     read_stock("{with_reserved}\nTea,1,no,Oak\n\nRice,0,no,Pine\nMilk,1,yes,Fir\nRice,1,no,PINE\n")
@@ -101,6 +97,18 @@ test "the first row that's reserved for no pantry is the one reported" {
     line: 4,
     message,
   }
+}
+
+// The heading reserved_for
+
+test "reserved_for can't be repeated, and isn't asked for if it's missing" {
+  expect read_stock("{with_reserved},Reserved For\nRice,1,no,Elm,Oak\n") fails Mistake {
+    line: 1,
+    message: "there's more than one column called reserved_for",
+  }
+
+  message = "there's no column called chilled; expected the headings item,cases,chilled"
+  expect read_stock("item,cases\n") fails Mistake { line: 1, message }
 }
 
 test "a slip for reserved_for is refused even with no rows, but after a missing column" {
@@ -125,4 +133,23 @@ test "other headings are still ignored, and so is any beside reserved_for or amo
   expect read_stock("item,cases,chilled,{other}\nRice,6,no,Elm\n") == plain
   expect read_stock("Reserved by,{with_reserved}\nAnn,Rice,6,no,\n") == plain
   expect read_pantries("pantry,need,fridge_space,Reserved\nOak,1,2,yes\n").size == 1
+}
+
+test "a gift is never shared out under a heading that begins as reserved_for does" (
+  spelling: Spelling,
+  drawn: Text,
+  clutter: Clutter,
+) {
+  if spelling.begins_with_line_break() { return }
+  for ending in ["", "e", "ed", "ed-for", "edfor", "ed for", "ed for whom", "ation", "e{drawn}"] {
+    heading = spelling.of("Reserv{ending.replace("\"", "")}")
+    lines = clutter.added_to("item,cases,chilled,HERE\nRice,6,no,Elm")
+    stock = read_stock(lines.join("\n").replace("HERE", heading)) catch mistake {
+      expect ending != "ed for" and lines[mistake.line - 1].contains("HERE")
+      expect mistake.message.contains(heading)
+      continue
+    }
+
+    expect stock.dry.is_empty() and stock.gifts.map(gift => gift.pantry.text) == ["Elm"]
+  }
 }

@@ -20,6 +20,24 @@ fn report_of(
   )
 }
 
+// Reports a first week with these shared cases, and these gifts for the first pantry.
+fn report_with_gifts(case_rows: Str, pantry_rows: Str, given: [(Text, Size, Storage)]) -> Text {
+  pantries = inputs.read_pantries("pantry,need,fridge_space\n{pantry_rows}")
+  var stock = inputs.read_stock("item,cases,chilled\n{case_rows}")
+  for (item, count, storage) in given {
+    stock.gifts.push(Gift {
+      item: Name(item),
+      storage,
+      cases: count,
+      pantry: pantries[0].name,
+      line: 2,
+    })
+  }
+
+  plan = week.plan(stock, pantries, Ledger())
+  write(stock, pantries, Ledger(), plan, is_first_week: true, by_item: false)
+}
+
 test "a week with more milk than refrigerator space" {
   report =
     report_of("Milk,9,yes\nRice,5,no", "Oak,30,2\nElm,10,4\nAsh,0,9", "Oak,-0.3\nElm,0.3\nAsh,0")
@@ -89,24 +107,6 @@ test "the items come after the notes, and have a row for a pantry that's closed"
     Ash           0.00     0         0.00      0.00
 
     """
-}
-
-// Reports a first week with these shared cases, and these gifts for the first pantry.
-fn report_with_gifts(case_rows: Str, pantry_rows: Str, given: [(Text, Size, Storage)]) -> Text {
-  pantries = inputs.read_pantries("pantry,need,fridge_space\n{pantry_rows}")
-  var stock = inputs.read_stock("item,cases,chilled\n{case_rows}")
-  for (item, count, storage) in given {
-    stock.gifts.push(Gift {
-      item: Name(item),
-      storage,
-      cases: count,
-      pantry: pantries[0].name,
-      line: 2,
-    })
-  }
-
-  plan = week.plan(stock, pantries, Ledger())
-  write(stock, pantries, Ledger(), plan, is_first_week: true, by_item: false)
 }
 
 test "gifts end their pantry's list, and those that don't fit end the unplaced one" {
