@@ -134,6 +134,7 @@ proof fn same_credits(stock: Stock, pantries: [Pantry], ledger: Ledger, one: Pla
   claim share_alike(one, other)
 }
 
+// A refrigerator that's smaller by its gifts has the room that those gifts would leave.
 proof fn same_room_left(
   pantries: [Pantry],
   sent: [Delivery],
@@ -199,6 +200,7 @@ proof fn trade_keeps_rules(
   claim range_list(0, pantries.size).sum(j => shortfall(after.chilled, j)) == 0
   claim range_list(0, pantries.size).sum(j => shortfall(after.dry, j)) == 0
 
+  // A trade gives out as many cases of each kind as before, so gains and losses still cancel.
   shortfalls_cancel(after.chilled)
   shortfalls_cancel(after.dry)
 }
